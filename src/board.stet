@@ -1,0 +1,27 @@
+// The cooperative's boards: one national board, the regional boards under it, and the local boards
+// under those.
+import unicode
+
+// The account role of the cooperative's office, which sets up the boards.
+pub const office_role = 1
+
+pub type BoardId = Text
+
+pub type BoardName = Text
+  where not unicode.trim(it).is_empty(), "can't be blank", it.char_count() <= 100
+
+pub type WeeklyLimit = Int where it >= 0
+
+pub type Tier = local | regional | national
+
+pub table tier_below(tier: Tier) -> Tier? {
+  :national => :regional
+  :regional => :local
+  :local    => none
+}
+
+// Where a board sends its questions, and how many it may send in a week.
+pub data Uplink { parent: BoardId, weekly_limit: WeeklyLimit }
+
+pub data Board { name: BoardName, tier: Tier, uplink: Uplink? }
+  where (uplink is none) == (tier is :national)
