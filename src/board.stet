@@ -2,7 +2,7 @@
 // under those.
 import unicode
 
-// The account role of the cooperative's office, which sets up the boards.
+// The account role of the cooperative's office, which sets up the boards and seats their members.
 pub const office_role = 1
 
 pub type BoardId = Text
@@ -25,3 +25,11 @@ pub data Uplink { parent: BoardId, weekly_limit: WeeklyLimit }
 
 pub data Board { name: BoardName, tier: Tier, uplink: Uplink? }
   where (uplink is none) == (tier is :national)
+
+pub type MemberId = Text
+
+// A grower sits on a local board, and a delegate on any.
+pub type Role = grower | delegate
+
+// A member's place on one board. `name` is their account's, which never changes.
+pub data Seat { name: Text, role: Role }

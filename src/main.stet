@@ -11,11 +11,13 @@ import server/saved_state
 import ./board { office_role }
 import ./routes/accounts
 import ./routes/boards
+import ./routes/seats
 import ./state { database }
 
 fn add_routes(edit router: http.Router<Text>) {
   accounts.add_routes(edit router)
   boards.add_routes(edit router)
+  seats.add_routes(edit router)
   router.health("/healthz", () => true)
 }
 

@@ -2,7 +2,7 @@
 import server/access_test { Customer }
 import server/request_search
 import server/scenarios
-import ./scenes { add_board, created, log_in, sign_up, with_server }
+import ./scenes { add_region, created, log_in, sign_up, with_server }
 
 with scenarios
 
@@ -16,14 +16,16 @@ fn with_national_board(scene: fn()) {
 // Sets up one region. The two tests below find each route by themselves, and copy these requests.
 fn set_up_region(name: Str) -> Customer {
   office = log_in("office")
-  nation = office.get("/boards").text_at("items.0.id")
-  region = created(add_board(office, "Region", nation))
-  expect office.put("/boards/{region}/limit", `{"weekly_limit":3}`).status() == 200
-  (grower, spare) = (sign_up(name), log_in(name))
+  coop = add_region(office, office.get("/boards").text_at("items.0.id"))
+  expect office.put("/boards/{coop.plains}/limit", `{"weekly_limit":1}`).status() == 200
+  delegate = coop.delegate("{name}-delegate", coop.creek)
+  grower = coop.grower(name, coop.creek)
+  (outsider, spare) = (sign_up("{name}-outsider"), log_in(name))
   Customer {
-    people: [grower],
+    people: [delegate, grower],
     staff: [office],
-    staff_only: ["POST /boards", "/boards/:id/limit"],
+    staff_only: ["POST /boards", "/boards/:id/limit", "/boards/:id/seats/:name"],
+    refused: [(outsider, "/boards/:id/*")],
     leavers: [(spare, spare.new_request("POST", "/logout", ""))],
   }
 }

@@ -32,3 +32,38 @@ pub fn add_board(office: TestClient, name: Str, parent: Str) -> Reply {
   body = json.object().put("name", name).put("parent", parent).put("weekly_limit", 2).finish()
   office.post("/boards", body)
 }
+
+// Creek and Ridge are local boards in the region of Plains.
+pub data Cooperative { office: TestClient, nation: Text, plains: Text, creek: Text, ridge: Text }
+
+pub fn with_cooperative(scene: fn(Cooperative)) {
+  with_server(() => {
+    office = log_in("office")
+    scene(add_region(office, created(office.post("/boards", `{"name":"Nation"}`))))
+  })
+}
+
+pub fn add_region(office: TestClient, nation: Str) -> Cooperative {
+  plains = created(add_board(office, "Plains", nation))
+  creek = created(add_board(office, "Creek", plains))
+  ridge = created(add_board(office, "Ridge", plains))
+  Cooperative { office, nation, plains, creek, ridge }
+}
+
+pub fn Cooperative.seat(self, name: Str, board: Str, role: Str) -> Reply {
+  @office.put("/boards/{board}/seats/{name}", json.object().put("role", role).finish())
+}
+
+pub fn Cooperative.grower(self, name: Str, board: Str) -> TestClient {
+  @admit(name, board, "grower")
+}
+
+pub fn Cooperative.delegate(self, name: Str, board: Str) -> TestClient {
+  @admit(name, board, "delegate")
+}
+
+fn Cooperative.admit(self, name: Str, board: Str, role: Str) -> TestClient {
+  member = sign_up(name)
+  expect @seat(name, board, role).status() == 200
+  member
+}

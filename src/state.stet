@@ -2,9 +2,19 @@
 // is sent.
 import server/saved_state { Tx }
 import server/store
-import ./board { Board, BoardId, office_role }
+import ./board { Board, BoardId, MemberId, Seat, office_role }
 
-pub type State { pub boards: store.Table<BoardId, Board> = store.Table() }
+pub data SeatIndexes { member: store.Index<MemberId> }
+
+pub SeatIndexes is store.Indexes<(BoardId, MemberId), Seat> {
+  fn add_keys(edit self, key: (BoardId, MemberId), _seat: Seat) { @member.add(key.1) }
+}
+
+pub type State {
+  pub boards: store.Table<BoardId, Board> = store.Table(),
+  pub seats: store.Table<(BoardId, MemberId), Seat, store.InMemory, SeatIndexes> = store.Table(),
+}
+
 pub State is store.Tables
 
 pub const database = saved_state.Database<State>.new()
@@ -15,10 +25,12 @@ pub State is saved_state.Stored {
   // This runs after every change, whichever route made it. If a rule is broken, nothing is saved.
   fn rules(before: State, after: State, edit tx: Tx) {
     // A new table won't compile until it's listed here.
-    State { boards } = after
+    State { boards, seats } = after
 
-    by_office = tx.role >= office_role or boards.all_changes(before.boards, (_, _, _) => false)
-    kept_by_office = tx.keeps_rule("only the office changes boards", by_office)
+    by_office = tx.role >= office_role
+      or (boards.all_changes(before.boards, (_, _, _) => false)
+        and seats.all_changes(before.seats, (_, _, _) => false))
+    kept_by_office = tx.keeps_rule("only the office changes boards and seats", by_office)
     proved require kept_by_office
   }
 }

@@ -10,9 +10,12 @@ fn broken_rule(before: State, member: Str, make_edit: fn(edit State)) -> Text? {
   tx.broken_rule.map(rule => "{rule.text()}")
 }
 
-test "only the office changes boards" {
+test "only the office changes boards and seats" {
+  rule = "only the office changes boards and seats"
   nation = Board { name: "Nation", tier: :national, uplink: none }
   expect broken_rule(State {}, "office", state => state.boards.put("nation", nation)) is none
-  expect broken_rule(State {}, "ann", state => state.boards.put("nation", nation))
-    == "only the office changes boards"
+  expect broken_rule(State {}, "ann", state => state.boards.put("nation", nation)) == rule
+
+  seat = Seat { name: "ann", role: :delegate }
+  expect broken_rule(State {}, "ann", state => state.seats.put(("nation", "ann"), seat)) == rule
 }
