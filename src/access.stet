@@ -1,8 +1,20 @@
 // Who may do what. Handlers ask here, and don't test the caller themselves.
 import error
 import server/http { SignedIn }
+import server/saved_state { Tx }
 import ./board { office_role }
+import ./question { Signature }
 import ./state { State }
+
+// Everyone on a local board may ask and second there, including its delegates.
+pub fn sign_as_grower(state: State, tx: Tx, board: Str) -> Signature {
+  tier = error.found(state.boards.get(board)).tier
+  if tier is :local and state.seats.get((board, tx.user_id)) is some(seat) {
+    return Signature { member: tx.user_id, name: seat.name, board, at: tx.now }
+  }
+
+  fail error.forbidden("only a local board's own growers may do that", code: "not_a_grower")
+}
 
 // The office, and anyone with a seat, may read all of the cooperative's business.
 fn is_insider(state: State, caller: SignedIn<Text>) -> Bool {

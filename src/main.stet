@@ -11,6 +11,7 @@ import server/saved_state
 import ./board { office_role }
 import ./routes/accounts
 import ./routes/boards
+import ./routes/growers
 import ./routes/seats
 import ./state { database }
 
@@ -18,6 +19,7 @@ fn add_routes(edit router: http.Router<Text>) {
   accounts.add_routes(edit router)
   boards.add_routes(edit router)
   seats.add_routes(edit router)
+  growers.add_routes(edit router)
   router.health("/healthz", () => true)
 }
 

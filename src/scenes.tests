@@ -67,3 +67,9 @@ fn Cooperative.admit(self, name: Str, board: Str, role: Str) -> TestClient {
   expect @seat(name, board, role).status() == 200
   member
 }
+
+pub fn wording(text: Str) -> Text { json.object().put("text", text).finish() }
+
+pub fn ask(grower: TestClient, board: Str, text: Str) -> Text {
+  created(grower.post("/boards/{board}/questions", wording(text)))
+}

@@ -3,6 +3,7 @@
 import server/saved_state { Tx }
 import server/store
 import ./board { Board, BoardId, MemberId, Seat, office_role }
+import ./question { Questions }
 
 pub data SeatIndexes { member: store.Index<MemberId> }
 
@@ -13,6 +14,7 @@ pub SeatIndexes is store.Indexes<(BoardId, MemberId), Seat> {
 pub type State {
   pub boards: store.Table<BoardId, Board> = store.Table(),
   pub seats: store.Table<(BoardId, MemberId), Seat, store.InMemory, SeatIndexes> = store.Table(),
+  pub questions: Questions = store.Table(),
 }
 
 pub State is store.Tables
@@ -25,12 +27,25 @@ pub State is saved_state.Stored {
   // This runs after every change, whichever route made it. If a rule is broken, nothing is saved.
   fn rules(before: State, after: State, edit tx: Tx) {
     // A new table won't compile until it's listed here.
-    State { boards, seats } = after
+    State { boards, seats, questions } = after
 
     by_office = tx.role >= office_role
       or (boards.all_changes(before.boards, (_, _, _) => false)
         and seats.all_changes(before.seats, (_, _, _) => false))
     kept_by_office = tx.keeps_rule("only the office changes boards and seats", by_office)
     proved require kept_by_office
+
+    truly_signed = questions.all_new_values(
+      before.questions,
+      question => question.signature,
+      signature => {
+        signature.member == tx.user_id
+          and signature.at == tx.now
+          and before.seats.has((signature.board, tx.user_id))
+      },
+    )
+    kept_truly_signed =
+      tx.keeps_rule("a question is signed by the member who wrote it", truly_signed)
+    proved require kept_truly_signed
   }
 }
