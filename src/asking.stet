@@ -17,6 +17,34 @@ pub fn ask(edit state: State, edit tx: Tx, board: Str, text: QuestionText) -> Qu
   }
 
   id = tx.new_id()
-  state.questions.insert(id, Question { text, board, step: :asked, signature })
+  state.questions.insert(id, Question { text, board, step: :asked, signature, supporters: 1 })
+  state.supports.insert((id, tx.user_id), :asked)
   id
+}
+
+// Seconding a question again changes nothing.
+pub fn second(edit state: State, tx: Tx, id: Str) {
+  _ = access.sign_as_grower(state, tx, error.found(state.questions.get(id)).board)
+  if has_seconded(state, tx.user_id, id) { return }
+
+  state.supports.insert((id, tx.user_id), :seconded)
+  _ = state.questions.update(id, question => { question.supporters += 1 })
+}
+
+// Withdrawing a second that wasn't given changes nothing.
+pub fn withdraw_second(edit state: State, tx: Tx, id: Str) {
+  _ = access.sign_as_grower(state, tx, error.found(state.questions.get(id)).board)
+  if not has_seconded(state, tx.user_id, id) { return }
+
+  state.supports.remove((id, tx.user_id))
+  _ = state.questions.update(id, question => { question.supporters -= 1 })
+}
+
+// Fails for the question's asker, whose support is neither added to nor withdrawn.
+fn has_seconded(state: State, grower: Str, id: Str) -> Bool {
+  match state.supports.get((id, grower)) {
+    none => false
+    some(:seconded) => true
+    some(:asked) => fail error.conflict("you asked this question", code: "own_question")
+  }
 }

@@ -2,7 +2,7 @@
 import server/access_test { Customer }
 import server/request_search
 import server/scenarios
-import ./scenes { add_region, ask, created, log_in, sign_up, with_server }
+import ./scenes { add_region, ask, created, log_in, second, sign_up, with_server }
 
 with scenarios
 
@@ -20,7 +20,8 @@ fn set_up_region(name: Str) -> Customer {
   expect office.put("/boards/{coop.plains}/limit", `{"weekly_limit":1}`).status() == 200
   delegate = coop.delegate("{name}-delegate", coop.creek)
   grower = coop.grower(name, coop.creek)
-  _ = ask(grower, coop.creek, "When is {name} paid?")
+  asked = ask(grower, coop.creek, "When is {name} paid?")
+  expect second(delegate, asked).status() == 200
   (outsider, spare) = (sign_up("{name}-outsider"), log_in(name))
   Customer {
     people: [delegate, grower],

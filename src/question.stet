@@ -15,7 +15,13 @@ pub data Signature { member: MemberId, name: Text, board: BoardId, at: Moment }
 // How a question came to be.
 pub type Step = asked
 
-pub data Question { text: QuestionText, board: BoardId, step: Step, signature: Signature }
+pub data Question {
+  text: QuestionText,
+  board: BoardId,
+  step: Step,
+  signature: Signature,
+  supporters: Size,
+}
 
 pub data QuestionIndexes {
   asked_at_board: store.Index<BoardId>,

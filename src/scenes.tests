@@ -73,3 +73,5 @@ pub fn wording(text: Str) -> Text { json.object().put("text", text).finish() }
 pub fn ask(grower: TestClient, board: Str, text: Str) -> Text {
   created(grower.post("/boards/{board}/questions", wording(text)))
 }
+
+pub fn second(grower: TestClient, id: Str) -> Reply { grower.put("/questions/{id}/second", "") }

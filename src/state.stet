@@ -4,6 +4,7 @@ import server/saved_state { Tx }
 import server/store
 import ./board { Board, BoardId, MemberId, Seat, office_role }
 import ./question { Questions }
+import ./support { Supports }
 
 pub data SeatIndexes { member: store.Index<MemberId> }
 
@@ -15,6 +16,7 @@ pub type State {
   pub boards: store.Table<BoardId, Board> = store.Table(),
   pub seats: store.Table<(BoardId, MemberId), Seat, store.InMemory, SeatIndexes> = store.Table(),
   pub questions: Questions = store.Table(),
+  pub supports: Supports = store.Table(),
 }
 
 pub State is store.Tables
@@ -27,7 +29,7 @@ pub State is saved_state.Stored {
   // This runs after every change, whichever route made it. If a rule is broken, nothing is saved.
   fn rules(before: State, after: State, edit tx: Tx) {
     // A new table won't compile until it's listed here.
-    State { boards, seats, questions } = after
+    State { boards, seats, questions, supports } = after
 
     by_office = tx.role >= office_role
       or (boards.all_changes(before.boards, (_, _, _) => false)
@@ -47,5 +49,9 @@ pub State is saved_state.Stored {
     kept_truly_signed =
       tx.keeps_rule("a question is signed by the member who wrote it", truly_signed)
     proved require kept_truly_signed
+
+    own_support = supports.all_changes(before.supports, ((_, grower), _, _) => grower == tx.user_id)
+    kept_own_support = tx.keeps_rule("only a grower gives or withdraws their support", own_support)
+    proved require kept_own_support
   }
 }

@@ -27,7 +27,13 @@ fn signed_by(member: Str) -> Signature {
 }
 
 fn asked_by(member: Str) -> Question {
-  Question { text: "Why?", board: "creek", step: :asked, signature: signed_by(member) }
+  Question {
+    text: "Why?",
+    board: "creek",
+    step: :asked,
+    signature: signed_by(member),
+    supporters: 1,
+  }
 }
 
 // Ann is a grower at Creek, and has asked the question "why". Dee is Creek's delegate.
@@ -38,6 +44,7 @@ fn creek() -> State {
   state.seats.put(("creek", "ann"), Seat { name: "ann", role: :grower })
   state.seats.put(("creek", "dee"), Seat { name: "dee", role: :delegate })
   state.questions.put("why", asked_by("ann"))
+  state.supports.put(("why", "ann"), :asked)
   state
 }
 
@@ -46,4 +53,11 @@ test "a question is signed by the member who wrote it" {
   expect broken_rule(creek(), "ann", state => state.questions.put("new", asked_by("ann"))) is none
   expect broken_rule(creek(), "dee", state => state.questions.put("new", asked_by("ann"))) == rule
   expect broken_rule(creek(), "eve", state => state.questions.put("new", asked_by("eve"))) == rule
+}
+
+test "only a grower gives or withdraws their support" {
+  rule = "only a grower gives or withdraws their support"
+  expect broken_rule(creek(), "dee", state => state.supports.put(("why", "dee"), :seconded)) is none
+  expect broken_rule(creek(), "ann", state => state.supports.put(("why", "dee"), :seconded)) == rule
+  expect broken_rule(creek(), "dee", state => state.supports.remove(("why", "ann"))) == rule
 }

@@ -1,4 +1,4 @@
-// The routes by which growers ask.
+// The routes by which growers ask and second.
 import json { Json }
 import server/http { Request, Response, SignedIn }
 import server/verbs { Verbs }
@@ -12,6 +12,8 @@ import ./views { QuestionView, respond_created }
 pub fn add_routes(edit router: http.Router<Text>) {
   router.write("POST /boards/:id/questions", post_question)
   router.read("GET /boards/:id/questions", list_asked)
+  router.write("PUT /questions/:id/second", put_second)
+  router.write("DELETE /questions/:id/second", delete_second)
 }
 
 data NewQuestion is Json { text: QuestionText }
@@ -34,5 +36,19 @@ fn list_asked(
     access.permit_reading_board(state, caller, id)
     rows = state.questions.all_with_key(it => it.asked_at_board, id).reversed()
     paging.of_rows(rows.page(wanted.from, wanted.limit, (key, _) => QuestionView(state, key)))
+  })
+}
+
+fn put_second(caller: SignedIn<Text>, request: Request, id: Str) -> Response {
+  database.write(request, caller, (state, tx) => {
+    asking.second(edit state, tx, id)
+    http.json_of(200, QuestionView(state, id))
+  })
+}
+
+fn delete_second(caller: SignedIn<Text>, request: Request, id: Str) -> Response {
+  database.write(request, caller, (state, tx) => {
+    asking.withdraw_second(edit state, tx, id)
+    http.json_of(200, QuestionView(state, id))
   })
 }

@@ -1,5 +1,6 @@
+import tasks
 import server/scenarios { day, move_clock }
-import ../scenes { ask, refusal, sign_up, with_cooperative, wording }
+import ../scenes { ask, refusal, second, sign_up, with_cooperative, wording }
 
 with scenarios
 
@@ -40,5 +41,31 @@ test "a question has 1 to 1,000 characters, and a grower asks at most 100 a week
     expect refusal(ann.post(path, wording("Why?"))) == "409 over_quota"
     move_clock(day * 7)
     _ = ask(ann, coop.creek, "Why?")
+  })
+}
+
+test "a neighbor's second counts once, and can be withdrawn" {
+  with_cooperative(coop => {
+    (ann, bo) = (coop.grower("ann", coop.creek), coop.grower("bo", coop.creek))
+    id = ask(ann, coop.creek, "When is the pool paid?")
+    for _ in 0..2 { expect second(bo, id).int_at("supporters") == 2 }
+    for _ in 0..2 {
+      expect bo.delete("/questions/{id}/second").int_at("supporters") == 1
+    }
+
+    expect refusal(second(ann, id)) == "409 own_question"
+    expect refusal(ann.delete("/questions/{id}/second")) == "409 own_question"
+    expect refusal(second(coop.grower("cy", coop.ridge), id)) == "403 not_a_grower"
+    expect second(bo, "nothing").status() == 404
+  })
+}
+
+test "seconds that arrive together count once for each grower" {
+  with_cooperative(coop => {
+    growers = ["ann", "bo", "cy"].map(name => coop.grower(name, coop.creek))
+    id = ask(growers[0], coop.creek, "When is the pool paid?")
+    replies = simulate(only: [], () => tasks.map_index(4, i => second(growers[1 + i % 2], id)))
+    expect replies.all(reply => reply.status() == 200)
+    expect growers[0].get("/boards/{coop.creek}/questions").int_at("items.0.supporters") == 3
   })
 }

@@ -12,7 +12,13 @@ fn SignatureView.new(signature: Signature) -> SignatureView {
   SignatureView { name: signature.name, board: signature.board, at: signature.at }
 }
 
-pub data QuestionView is Json { id: QuestionId, text: Text, step: Step, by: SignatureView }
+pub data QuestionView is Json {
+  id: QuestionId,
+  text: Text,
+  step: Step,
+  by: SignatureView,
+  supporters: Int,
+}
 
 pub fn QuestionView.new(state: State, id: Str) -> QuestionView {
   question = stored(state.questions, id)
@@ -21,6 +27,7 @@ pub fn QuestionView.new(state: State, id: Str) -> QuestionView {
     text: question.text,
     step: question.step,
     by: SignatureView(question.signature),
+    supporters: question.supporters,
   }
 }
 
