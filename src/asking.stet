@@ -17,7 +17,15 @@ pub fn ask(edit state: State, edit tx: Tx, board: Str, text: QuestionText) -> Qu
   }
 
   id = tx.new_id()
-  state.questions.insert(id, Question { text, board, step: :asked, signature, supporters: 1 })
+  state.questions.insert(id, Question {
+    text,
+    board,
+    step: :asked,
+    signature,
+    first_asked: tx.now,
+    supporters: 1,
+  })
+
   state.supports.insert((id, tx.user_id), :asked)
   id
 }

@@ -11,6 +11,7 @@ import server/saved_state
 import ./board { office_role }
 import ./routes/accounts
 import ./routes/boards
+import ./routes/delegates
 import ./routes/growers
 import ./routes/seats
 import ./state { database }
@@ -20,6 +21,7 @@ fn add_routes(edit router: http.Router<Text>) {
   boards.add_routes(edit router)
   seats.add_routes(edit router)
   growers.add_routes(edit router)
+  delegates.add_routes(edit router)
   router.health("/healthz", () => true)
 }
 

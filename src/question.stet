@@ -2,6 +2,7 @@
 import unicode
 import server/store
 import ./board { BoardId, MemberId }
+import ./ranking { rank_key }
 import ./week { Week, week_of }
 
 pub type QuestionId = Text
@@ -20,16 +21,27 @@ pub data Question {
   board: BoardId,
   step: Step,
   signature: Signature,
+  first_asked: Moment,
   supporters: Size,
 }
 
+type InboxKey = (BoardId, Int, QuestionId)
+
+// Ids rise with time, so a tie goes to the question that entered the inbox first.
+fn inbox_key(id: Str, question: Question) -> InboxKey {
+  (question.board, rank_key(question.supporters, question.first_asked), id)
+}
+
 pub data QuestionIndexes {
+  inbox: store.Index<InboxKey>,
   asked_at_board: store.Index<BoardId>,
   asked_in_week: store.Index<(MemberId, Week)>,
 }
 
 pub QuestionIndexes is store.Indexes<QuestionId, Question> {
-  fn add_keys(edit self, _id: QuestionId, question: Question) {
+  fn add_keys(edit self, id: QuestionId, question: Question) {
+    @inbox.add(inbox_key(id, question))
+
     week = week_of(question.signature.at)
     @asked_at_board.add(question.board)
     @asked_in_week.add((question.signature.member, week))
@@ -41,4 +53,13 @@ pub type Questions = store.Table<QuestionId, Question, store.InMemory, QuestionI
 // Looks up an id that came from the store, and not from a client.
 pub fn stored(questions: Questions, id: Str) -> Question {
   questions.get(id) else panic("no question is ever removed")
+}
+
+// A question's place in its board's inbox, where 1 is the top.
+pub fn rank_in_inbox(questions: Questions, id: Str, question: Question) -> Int {
+  questions.all_by(it => it.inbox).under(question.board).through(inbox_key(id, question)).count()
+}
+
+pub fn inbox_size(questions: Questions, board: Str) -> Int {
+  questions.all_by(it => it.inbox).under(board).count()
 }

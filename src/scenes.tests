@@ -75,3 +75,15 @@ pub fn ask(grower: TestClient, board: Str, text: Str) -> Text {
 }
 
 pub fn second(grower: TestClient, id: Str) -> Reply { grower.put("/questions/{id}/second", "") }
+
+// One field of each item in a reply's list.
+pub fn column(reply: Reply, list: Str, field: Str) -> List<Text> {
+  List.filled_by(reply.int_at("{list}.size"), i => reply.text_at("{list}.{i}.{field}"))
+}
+
+// A board's inbox in order, as in ["Why?: 3"] for a question with three supporters.
+pub fn Cooperative.inbox(self, board: Str) -> List<Text> {
+  page = @office.get("/boards/{board}/inbox")
+  (texts, supporters) = (column(page, "items", "text"), column(page, "items", "supporters"))
+  List.filled_by(texts.size, i => "{texts[i]}: {supporters[i]}")
+}

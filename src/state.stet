@@ -21,6 +21,11 @@ pub type State {
 
 pub State is store.Tables
 
+// Looks up an id that came from the store, and not from a client.
+pub fn State.board(self, id: Str) -> Board {
+  @boards.get(id) else panic("no board is ever removed")
+}
+
 pub const database = saved_state.Database<State>.new()
 
 pub State is saved_state.Stored {

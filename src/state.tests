@@ -32,6 +32,7 @@ fn asked_by(member: Str) -> Question {
     board: "creek",
     step: :asked,
     signature: signed_by(member),
+    first_asked: Moment.epoch(),
     supporters: 1,
   }
 }

@@ -2,8 +2,8 @@
 // to one of those isn't sent by accident.
 import json { Json }
 import server/http { Created, Reply, Response }
-import ../board { BoardId }
-import ../question { Question, QuestionId, Signature, Step, stored }
+import ../board { BoardId, Tier }
+import ../question { Question, QuestionId, Signature, Step, inbox_size, rank_in_inbox, stored }
 import ../state { State }
 
 pub data SignatureView { name: Text, board: BoardId, at: Moment }
@@ -12,12 +12,28 @@ fn SignatureView.new(signature: Signature) -> SignatureView {
   SignatureView { name: signature.name, board: signature.board, at: signature.at }
 }
 
+// Where a question is waiting.
+pub data Position { board: BoardId, board_name: Text, tier: Tier, rank: Int, out_of: Int }
+
+fn Position.new(state: State, id: Str, question: Question) -> Position {
+  board = state.board(question.board)
+  Position {
+    board: question.board,
+    board_name: board.name,
+    tier: board.tier,
+    rank: rank_in_inbox(state.questions, id, question),
+    out_of: inbox_size(state.questions, question.board),
+  }
+}
+
 pub data QuestionView is Json {
   id: QuestionId,
   text: Text,
   step: Step,
   by: SignatureView,
+  first_asked: Moment,
   supporters: Int,
+  position: Position,
 }
 
 pub fn QuestionView.new(state: State, id: Str) -> QuestionView {
@@ -27,7 +43,9 @@ pub fn QuestionView.new(state: State, id: Str) -> QuestionView {
     text: question.text,
     step: question.step,
     by: SignatureView(question.signature),
+    first_asked: question.first_asked,
     supporters: question.supporters,
+    position: Position(state, id, question),
   }
 }
 
