@@ -16,6 +16,14 @@ pub fn sign_as_grower(state: State, tx: Tx, board: Str) -> Signature {
   fail error.forbidden("only a local board's own growers may do that", code: "not_a_grower")
 }
 
+pub fn sign_as_delegate(state: State, tx: Tx, board: Str) -> Signature {
+  if state.seats.get((board, tx.user_id)) is some(seat) and seat.role is :delegate {
+    return Signature { member: tx.user_id, name: seat.name, board, at: tx.now }
+  }
+
+  fail error.forbidden("only the board's own delegates may do that", code: "not_a_delegate")
+}
+
 // The office, and anyone with a seat, may read all of the cooperative's business.
 fn is_insider(state: State, caller: SignedIn<Text>) -> Bool {
   caller.role >= office_role or state.seats.count_by(it => it.member, caller.id) > 0

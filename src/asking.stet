@@ -4,6 +4,7 @@ import server/saved_state { Tx }
 import ./access
 import ./question { Question, QuestionId, QuestionText }
 import ./state { State }
+import ./support
 import ./week { week_of }
 
 // This only keeps one account from filling the store.
@@ -34,18 +35,14 @@ pub fn ask(edit state: State, edit tx: Tx, board: Str, text: QuestionText) -> Qu
 pub fn second(edit state: State, tx: Tx, id: Str) {
   _ = access.sign_as_grower(state, tx, error.found(state.questions.get(id)).board)
   if has_seconded(state, tx.user_id, id) { return }
-
-  state.supports.insert((id, tx.user_id), :seconded)
-  _ = state.questions.update(id, question => { question.supporters += 1 })
+  support.add_second(edit state.questions, edit state.supports, id, tx.user_id)
 }
 
 // Withdrawing a second that wasn't given changes nothing.
 pub fn withdraw_second(edit state: State, tx: Tx, id: Str) {
   _ = access.sign_as_grower(state, tx, error.found(state.questions.get(id)).board)
   if not has_seconded(state, tx.user_id, id) { return }
-
-  state.supports.remove((id, tx.user_id))
-  _ = state.questions.update(id, question => { question.supporters -= 1 })
+  support.remove_second(edit state.questions, edit state.supports, id, tx.user_id)
 }
 
 // Fails for the question's asker, whose support is neither added to nor withdrawn.

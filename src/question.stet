@@ -14,15 +14,24 @@ pub type QuestionText = Text
 pub data Signature { member: MemberId, name: Text, board: BoardId, at: Moment }
 
 // How a question came to be.
-pub type Step = asked
+pub type Step = asked | reworded
+
+// A question waits in its board's inbox until a delegate acts on it, which happens once.
+pub type Fate = waiting | became(List<QuestionId>)
 
 pub data Question {
   text: QuestionText,
   board: BoardId,
   step: Step,
+  sources: List<QuestionId> = [],
   signature: Signature,
-  first_asked: Moment,
-  supporters: Size,
+  first_asked: Moment,  // When the oldest question in its ancestry was asked.
+  supporters: Size,  // How many distinct growers are behind it, which support.stet keeps current.
+  fate: Fate = :waiting,
+}
+
+pub fn Question.successors(self) -> List<QuestionId> {
+  if @fate is :became(ids) { ids } else { [] }
 }
 
 type InboxKey = (BoardId, Int, QuestionId)
@@ -36,15 +45,20 @@ pub data QuestionIndexes {
   inbox: store.Index<InboxKey>,
   asked_at_board: store.Index<BoardId>,
   asked_in_week: store.Index<(MemberId, Week)>,
+  derived_in_week: store.Index<(MemberId, Week)>,
 }
 
 pub QuestionIndexes is store.Indexes<QuestionId, Question> {
   fn add_keys(edit self, id: QuestionId, question: Question) {
-    @inbox.add(inbox_key(id, question))
+    if question.fate is :waiting { @inbox.add(inbox_key(id, question)) }
 
     week = week_of(question.signature.at)
-    @asked_at_board.add(question.board)
-    @asked_in_week.add((question.signature.member, week))
+    if question.step is :asked {
+      @asked_at_board.add(question.board)
+      @asked_in_week.add((question.signature.member, week))
+    } else {
+      @derived_in_week.add((question.signature.member, week))
+    }
   }
 }
 

@@ -76,6 +76,10 @@ pub fn ask(grower: TestClient, board: Str, text: Str) -> Text {
 
 pub fn second(grower: TestClient, id: Str) -> Reply { grower.put("/questions/{id}/second", "") }
 
+pub fn reword(delegate: TestClient, id: Str, text: Str) -> Reply {
+  delegate.post("/questions/{id}/reword", wording(text))
+}
+
 // One field of each item in a reply's list.
 pub fn column(reply: Reply, list: Str, field: Str) -> List<Text> {
   List.filled_by(reply.int_at("{list}.size"), i => reply.text_at("{list}.{i}.{field}"))

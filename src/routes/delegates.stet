@@ -1,13 +1,17 @@
 // The routes by which delegates work through a board's inbox.
-import server/http { Request, SignedIn }
+import json { Json }
+import server/http { Request, Response, SignedIn }
 import server/verbs { Verbs }
 import ../access
+import ../delegating
+import ../question { QuestionText }
 import ../state { database }
 import ./paging { Page, Wanted }
-import ./views { QuestionView }
+import ./views { QuestionView, respond_created }
 
 pub fn add_routes(edit router: http.Router<Text>) {
   router.read("GET /boards/:id/inbox", list_inbox)
+  router.write("POST /questions/:id/reword", post_reword)
 }
 
 fn list_inbox(
@@ -20,5 +24,14 @@ fn list_inbox(
     access.permit_reading_board(state, caller, id)
     rows = state.questions.all_by(it => it.inbox).under(id)
     paging.of_rows(rows.page(wanted.from, wanted.limit, (key, _) => QuestionView(state, key)))
+  })
+}
+
+data Rewording is Json { text: QuestionText }
+
+fn post_reword(caller: SignedIn<Text>, request: Request, id: Str, body: Rewording) -> Response {
+  database.write(request, caller, (state, tx) => {
+    reworded = delegating.reword(edit state, edit tx, id, body.text)
+    respond_created(state, reworded)
   })
 }

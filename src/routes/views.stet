@@ -30,10 +30,12 @@ pub data QuestionView is Json {
   id: QuestionId,
   text: Text,
   step: Step,
+  sources: List<QuestionId>,
   by: SignatureView,
   first_asked: Moment,
   supporters: Int,
-  position: Position,
+  position: Position?,
+  became: List<QuestionId>,
 }
 
 pub fn QuestionView.new(state: State, id: Str) -> QuestionView {
@@ -42,10 +44,12 @@ pub fn QuestionView.new(state: State, id: Str) -> QuestionView {
     id,
     text: question.text,
     step: question.step,
+    sources: question.sources,
     by: SignatureView(question.signature),
     first_asked: question.first_asked,
     supporters: question.supporters,
-    position: Position(state, id, question),
+    position: if question.fate is :waiting { Position(state, id, question) } else { none },
+    became: question.successors(),
   }
 }
 
