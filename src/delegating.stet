@@ -11,11 +11,39 @@ import ./week { week_of }
 // This only keeps one account from filling the store.
 const max_derived_in_week = 5_000
 
+pub type ToCombine = List<QuestionId> where 2 <= it.size <= 200
+pub type PartTexts = List<QuestionText> where 2 <= it.size <= 20
+
 pub fn reword(edit state: State, edit tx: Tx, id: Str, text: QuestionText) -> QuestionId {
   signature = sign_for(state, tx, id)
   successor = add(edit state, edit tx, derive(state, [id], :reworded, signature, text))
   retire(edit state, id, [successor])
   successor
+}
+
+pub fn combine(edit state: State, edit tx: Tx, ids: ToCombine, text: QuestionText) -> QuestionId {
+  error.check(Set.of(ids).size == ids.size, "a question is listed twice")
+  signature = sign_for(state, tx, ids[0])
+  for id in ids {
+    if sign_for(state, tx, id).board != signature.board {
+      fail error.conflict("those questions are in different inboxes", code: "different_boards")
+    }
+  }
+
+  successor = add(edit state, edit tx, derive(state, ids, :combined, signature, text))
+  for id in ids { retire(edit state, id, [successor]) }
+  successor
+}
+
+pub fn divide(edit state: State, edit tx: Tx, id: Str, texts: PartTexts) -> List<QuestionId> {
+  first = derive(state, [id], :divided, sign_for(state, tx, id), texts[0])
+  var parts = List<QuestionId>()
+  for text in texts {
+    parts.push(add(edit state, edit tx, Question { ..first, text }))
+  }
+
+  retire(edit state, id, parts)
+  parts
 }
 
 // Fails unless the question is waiting in an inbox that the caller is a delegate for.

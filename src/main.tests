@@ -2,7 +2,9 @@
 import server/access_test { Customer }
 import server/request_search
 import server/scenarios
-import ./scenes { add_region, ask, created, log_in, reword, second, sign_up, with_server }
+import ./scenes {
+  add_region, ask, combine, created, divide, log_in, reword, second, sign_up, with_server,
+}
 
 with scenarios
 
@@ -22,7 +24,9 @@ fn set_up_region(name: Str) -> Customer {
   grower = coop.grower(name, coop.creek)
   asked = ask(grower, coop.creek, "When is {name} paid?")
   expect second(delegate, asked).status() == 200
-  _ = created(reword(delegate, asked, "When is {name} paid in full?"))
+  reworded = created(reword(delegate, asked, "When is {name} paid in full?"))
+  parts = divide(delegate, reworded, ["For wheat?", "For oats?", "For rye?"])
+  _ = created(combine(delegate, parts[..2], "For wheat and oats?"))
   (outsider, spare) = (sign_up("{name}-outsider"), log_in(name))
   Customer {
     people: [delegate, grower],

@@ -14,7 +14,7 @@ pub type QuestionText = Text
 pub data Signature { member: MemberId, name: Text, board: BoardId, at: Moment }
 
 // How a question came to be.
-pub type Step = asked | reworded
+pub type Step = asked | reworded | combined | divided
 
 // A question waits in its board's inbox until a delegate acts on it, which happens once.
 pub type Fate = waiting | became(List<QuestionId>)

@@ -80,6 +80,20 @@ pub fn reword(delegate: TestClient, id: Str, text: Str) -> Reply {
   delegate.post("/questions/{id}/reword", wording(text))
 }
 
+pub fn combine(delegate: TestClient, ids: [Text], text: Str) -> Reply {
+  delegate.post(
+    "/questions/combine",
+    json.object().put("questions", ids).put("text", text).finish(),
+  )
+}
+
+// Returns the ids of the parts.
+pub fn divide(delegate: TestClient, id: Str, texts: [Text]) -> List<Text> {
+  reply = delegate.post("/questions/{id}/divide", json.object().put("parts", texts).finish())
+  expect reply.status() == 201
+  column(reply, "parts", "id")
+}
+
 // One field of each item in a reply's list.
 pub fn column(reply: Reply, list: Str, field: Str) -> List<Text> {
   List.filled_by(reply.int_at("{list}.size"), i => reply.text_at("{list}.{i}.{field}"))

@@ -1,9 +1,9 @@
 // The routes by which delegates work through a board's inbox.
 import json { Json }
-import server/http { Request, Response, SignedIn }
+import server/http { Created, Reply, Request, Response, SignedIn }
 import server/verbs { Verbs }
 import ../access
-import ../delegating
+import ../delegating { PartTexts, ToCombine }
 import ../question { QuestionText }
 import ../state { database }
 import ./paging { Page, Wanted }
@@ -12,6 +12,8 @@ import ./views { QuestionView, respond_created }
 pub fn add_routes(edit router: http.Router<Text>) {
   router.read("GET /boards/:id/inbox", list_inbox)
   router.write("POST /questions/:id/reword", post_reword)
+  router.write("POST /questions/combine", post_combine)
+  router.write("POST /questions/:id/divide", post_divide)
 }
 
 fn list_inbox(
@@ -33,5 +35,24 @@ fn post_reword(caller: SignedIn<Text>, request: Request, id: Str, body: Rewordin
   database.write(request, caller, (state, tx) => {
     reworded = delegating.reword(edit state, edit tx, id, body.text)
     respond_created(state, reworded)
+  })
+}
+
+data Combination is Json { questions: ToCombine, text: QuestionText }
+
+fn post_combine(caller: SignedIn<Text>, request: Request, body: Combination) -> Response {
+  database.write(request, caller, (state, tx) => {
+    combined = delegating.combine(edit state, edit tx, body.questions, body.text)
+    respond_created(state, combined)
+  })
+}
+
+data Division is Json { parts: PartTexts }
+data Divided is Json { parts: List<QuestionView> }
+
+fn post_divide(caller: SignedIn<Text>, request: Request, id: Str, body: Division) -> Response {
+  database.write(request, caller, (state, tx) => {
+    parts = delegating.divide(edit state, edit tx, id, body.parts)
+    Created(Divided { parts: parts.map(part => QuestionView(state, part)) }).respond()
   })
 }

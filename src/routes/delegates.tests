@@ -1,5 +1,6 @@
+import tasks
 import server/scenarios { move_clock }
-import ../scenes { ask, created, refusal, reword, second, with_cooperative }
+import ../scenes { ask, combine, created, divide, refusal, reword, second, with_cooperative }
 
 with scenarios
 
@@ -56,5 +57,55 @@ test "only a current delegate of its board acts on a question, and only once" {
     expect refusal(reword(dee, id, "Again")) == "409 not_waiting"
     expect coop.seat("dee", coop.creek, "grower").status() == 200
     expect refusal(reword(dee, smooth, "Smoother")) == "403 not_a_delegate"
+  })
+}
+
+test "a grower counts once toward a combined question, by however many paths" {
+  with_cooperative(coop => {
+    (ann, bo) = (coop.grower("ann", coop.creek), coop.grower("bo", coop.creek))
+    (cy, dee) = (coop.grower("cy", coop.creek), coop.delegate("dee", coop.creek))
+    (both, fees) = (ask(ann, coop.creek, "Drying and storage?"), ask(bo, coop.creek, "Fees?"))
+    expect second(ann, fees).int_at("supporters") == 2
+
+    parts = divide(dee, both, ["Drying?", "Storage?"])
+    expect coop.inbox(coop.creek) == ["Fees?: 2", "Drying?: 1", "Storage?: 1"]
+    expect combine(dee, parts + [fees], "All fees?").int_at("supporters") == 2
+
+    for id in [both, fees] { expect second(cy, id).status() == 200 }
+    expect coop.inbox(coop.creek) == ["All fees?: 3"]
+  })
+}
+
+test "a combination or a division that's refused leaves the inbox as it was" {
+  with_cooperative(coop => {
+    dee = coop.delegate("dee", coop.creek)
+    expect coop.seat("dee", coop.ridge, "delegate").status() == 200
+    (here, gone) = (ask(dee, coop.creek, "Here"), ask(dee, coop.creek, "Gone"))
+    there = ask(dee, coop.ridge, "There")
+    _ = created(reword(dee, gone, "Reworded"))
+
+    expect combine(dee, [here], "One").status() == 400
+    expect combine(dee, [here, here], "Twice").status() == 400
+    expect combine(dee, [here, "nothing"], "Missing").status() == 404
+    expect refusal(combine(dee, [here, gone], "Stale")) == "409 not_waiting"
+    expect refusal(combine(dee, [here, there], "Far")) == "409 different_boards"
+    for body in [`{"parts":[]}`, `{"parts":["One"]}`, `{"parts":["One"," "]}`] {
+      expect dee.post("/questions/{here}/divide", body).status() == 400
+    }
+
+    expect coop.inbox(coop.creek) == ["Here: 1", "Reworded: 1"]
+  })
+}
+
+test "when two delegates combine the same question at once, only one does" {
+  with_cooperative(coop => {
+    delegates = ["dee", "don"].map(name => coop.delegate(name, coop.creek))
+    ids = ["Own", "Own", "Shared"].map(text => ask(delegates[0], coop.creek, text))
+    statuses = simulate(only: [], () => {
+      tasks.map_index(2, i => combine(delegates[i], [ids[i], ids[2]], "Combined").status())
+    })
+
+    expect statuses.sorted() == [201, 409]
+    expect coop.inbox(coop.creek).sorted() == ["Combined: 1", "Own: 1"]
   })
 }
