@@ -1,5 +1,6 @@
 // The cooperative's boards: one national board, the regional boards under it, and the local boards
 // under those.
+import error
 import unicode
 
 // The account role of the cooperative's office, which sets up the boards and seats their members.
@@ -25,6 +26,10 @@ pub data Uplink { parent: BoardId, weekly_limit: WeeklyLimit }
 
 pub data Board { name: BoardName, tier: Tier, uplink: Uplink? }
   where (uplink is none) == (tier is :national)
+
+pub fn no_board_above() -> error.Error {
+  error.conflict("the national board sends nothing up", code: "no_board_above")
+}
 
 pub type MemberId = Text
 

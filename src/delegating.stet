@@ -3,7 +3,8 @@
 import error
 import server/saved_state { Tx }
 import ./access
-import ./question { Question, QuestionId, QuestionText, Signature, Step, stored }
+import ./board { no_board_above }
+import ./question { Question, QuestionId, QuestionText, Signature, Step, sent_in_week, stored }
 import ./state { State }
 import ./support { supporters_of }
 import ./week { week_of }
@@ -44,6 +45,19 @@ pub fn divide(edit state: State, edit tx: Tx, id: Str, texts: PartTexts) -> List
 
   retire(edit state, id, parts)
   parts
+}
+
+pub fn send_up(edit state: State, edit tx: Tx, id: Str) -> QuestionId {
+  signature = sign_for(state, tx, id)
+  uplink = state.board(signature.board).uplink else fail no_board_above()
+  if sent_in_week(state.questions, signature.board, tx.now) >= uplink.weekly_limit {
+    fail error.conflict("the board has sent all that it may this week", code: "limit_reached")
+  }
+
+  question = derive(state, [id], :sent, signature, stored(state.questions, id).text)
+  successor = add(edit state, edit tx, Question { ..question, board: uplink.parent })
+  retire(edit state, id, [successor])
+  successor
 }
 
 // Fails unless the question is waiting in an inbox that the caller is a delegate for.

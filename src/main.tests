@@ -3,7 +3,7 @@ import server/access_test { Customer }
 import server/request_search
 import server/scenarios
 import ./scenes {
-  add_region, ask, combine, created, divide, log_in, reword, second, sign_up, with_server,
+  add_region, ask, combine, created, divide, log_in, reword, second, send_up, sign_up, with_server,
 }
 
 with scenarios
@@ -26,7 +26,8 @@ fn set_up_region(name: Str) -> Customer {
   expect second(delegate, asked).status() == 200
   reworded = created(reword(delegate, asked, "When is {name} paid in full?"))
   parts = divide(delegate, reworded, ["For wheat?", "For oats?", "For rye?"])
-  _ = created(combine(delegate, parts[..2], "For wheat and oats?"))
+  combined = created(combine(delegate, parts[..2], "For wheat and oats?"))
+  _ = created(send_up(delegate, combined))
   (outsider, spare) = (sign_up("{name}-outsider"), log_in(name))
   Customer {
     people: [delegate, grower],

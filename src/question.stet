@@ -13,8 +13,8 @@ pub type QuestionText = Text
 // Who wrote something, from their seat on which board, and when.
 pub data Signature { member: MemberId, name: Text, board: BoardId, at: Moment }
 
-// How a question came to be.
-pub type Step = asked | reworded | combined | divided
+// How a question came to be. One that's `sent` is the same words, in the inbox of the board above.
+pub type Step = asked | reworded | combined | divided | sent
 
 // A question waits in its board's inbox until a delegate acts on it, which happens once.
 pub type Fate = waiting | became(List<QuestionId>)
@@ -46,6 +46,7 @@ pub data QuestionIndexes {
   asked_at_board: store.Index<BoardId>,
   asked_in_week: store.Index<(MemberId, Week)>,
   derived_in_week: store.Index<(MemberId, Week)>,
+  sent_in_week: store.Index<(BoardId, Week)>,
 }
 
 pub QuestionIndexes is store.Indexes<QuestionId, Question> {
@@ -59,6 +60,8 @@ pub QuestionIndexes is store.Indexes<QuestionId, Question> {
     } else {
       @derived_in_week.add((question.signature.member, week))
     }
+
+    if question.step is :sent { @sent_in_week.add((question.signature.board, week)) }
   }
 }
 
@@ -76,4 +79,9 @@ pub fn rank_in_inbox(questions: Questions, id: Str, question: Question) -> Int {
 
 pub fn inbox_size(questions: Questions, board: Str) -> Int {
   questions.all_by(it => it.inbox).under(board).count()
+}
+
+// How many questions a board has sent upward in the week of `moment`.
+pub fn sent_in_week(questions: Questions, board: Str, moment: Moment) -> Int {
+  questions.count_by(it => it.sent_in_week, (board, week_of(moment)))
 }

@@ -94,6 +94,8 @@ pub fn divide(delegate: TestClient, id: Str, texts: [Text]) -> List<Text> {
   column(reply, "parts", "id")
 }
 
+pub fn send_up(delegate: TestClient, id: Str) -> Reply { delegate.post("/questions/{id}/send", "") }
+
 // One field of each item in a reply's list.
 pub fn column(reply: Reply, list: Str, field: Str) -> List<Text> {
   List.filled_by(reply.int_at("{list}.size"), i => reply.text_at("{list}.{i}.{field}"))

@@ -3,7 +3,7 @@ import error
 import json { Json }
 import server/http { Created, Reply, Request, Response, SignedIn, Staff }
 import server/verbs { Verbs }
-import ../board { Board, BoardId, BoardName, Tier, Uplink, WeeklyLimit, tier_below }
+import ../board { Board, BoardId, BoardName, Tier, Uplink, WeeklyLimit, no_board_above, tier_below }
 import ../state { State, database }
 import ./paging { Page, Wanted }
 
@@ -65,8 +65,7 @@ data NewLimit is Json { weekly_limit: WeeklyLimit }
 fn set_limit(caller: Staff<Text>, request: Request, id: Str, new: NewLimit) -> Response {
   database.write(request, caller, (state, _) => {
     var board = error.found(state.boards.get(id))
-    uplink = board.uplink
-      else fail error.conflict("the national board sends nothing up", code: "no_board_above")
+    uplink = board.uplink else fail no_board_above()
     board.uplink = Uplink { ..uplink, weekly_limit: new.weekly_limit }
     state.boards.put(id, board)
     http.json_of(200, BoardView(id, board))

@@ -4,9 +4,9 @@ import server/http { Created, Reply, Request, Response, SignedIn }
 import server/verbs { Verbs }
 import ../access
 import ../delegating { PartTexts, ToCombine }
-import ../question { QuestionText }
+import ../question { QuestionText, sent_in_week }
 import ../state { database }
-import ./paging { Page, Wanted }
+import ./paging { Wanted }
 import ./views { QuestionView, respond_created }
 
 pub fn add_routes(edit router: http.Router<Text>) {
@@ -14,18 +14,28 @@ pub fn add_routes(edit router: http.Router<Text>) {
   router.write("POST /questions/:id/reword", post_reword)
   router.write("POST /questions/combine", post_combine)
   router.write("POST /questions/:id/divide", post_divide)
+  router.write("POST /questions/:id/send", post_send)
 }
 
-fn list_inbox(
-  caller: SignedIn<Text>,
-  request: Request,
-  id: Str,
-  wanted: Wanted,
-) -> Page<QuestionView> {
+data Inbox is Json {
+  weekly_limit: Int?,
+  sent_this_week: Int,
+  items: List<QuestionView>,
+  next: Text?,
+}
+
+fn list_inbox(caller: SignedIn<Text>, request: Request, id: Str, wanted: Wanted) -> Inbox {
+  now = Clock.now()
   database.read(request, state => {
     access.permit_reading_board(state, caller, id)
     rows = state.questions.all_by(it => it.inbox).under(id)
-    paging.of_rows(rows.page(wanted.from, wanted.limit, (key, _) => QuestionView(state, key)))
+    page = rows.page(wanted.from, wanted.limit, (key, _) => QuestionView(state, key))
+    Inbox {
+      weekly_limit: state.board(id).uplink?.weekly_limit,
+      sent_this_week: sent_in_week(state.questions, id, now),
+      items: page.items,
+      next: page.next,
+    }
   })
 }
 
@@ -54,5 +64,12 @@ fn post_divide(caller: SignedIn<Text>, request: Request, id: Str, body: Division
   database.write(request, caller, (state, tx) => {
     parts = delegating.divide(edit state, edit tx, id, body.parts)
     Created(Divided { parts: parts.map(part => QuestionView(state, part)) }).respond()
+  })
+}
+
+fn post_send(caller: SignedIn<Text>, request: Request, id: Str) -> Response {
+  database.write(request, caller, (state, tx) => {
+    sent = delegating.send_up(edit state, edit tx, id)
+    respond_created(state, sent)
   })
 }

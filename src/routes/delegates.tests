@@ -1,6 +1,8 @@
 import tasks
-import server/scenarios { move_clock }
-import ../scenes { ask, combine, created, divide, refusal, reword, second, with_cooperative }
+import server/scenarios { day, kill, move_clock, start }
+import ../scenes {
+  ask, combine, created, divide, refusal, reword, second, send_up, with_cooperative,
+}
 
 with scenarios
 
@@ -107,5 +109,50 @@ test "when two delegates combine the same question at once, only one does" {
 
     expect statuses.sorted() == [201, 409]
     expect coop.inbox(coop.creek).sorted() == ["Combined: 1", "Own: 1"]
+  })
+}
+
+test "a board sends only its limit each week, and the rest stay in its inbox" {
+  with_cooperative(coop => {
+    dee = coop.delegate("dee", coop.creek)
+    ids = ["A", "B", "C"].map(text => ask(dee, coop.creek, text))
+    for id in ids[1..] {
+      expect send_up(dee, id).text_at("position.board_name") == "Plains"
+    }
+
+    // Scenes begin on a Monday, so this is Sunday.
+    kill()
+    start([])
+    move_clock(day * 6)
+    expect refusal(send_up(dee, ids[0])) == "409 limit_reached"
+    expect dee.get("/boards/{coop.creek}/inbox").int_at("sent_this_week") == 2
+    expect coop.inbox(coop.creek) == ["A: 1"] and coop.inbox(coop.plains) == ["B: 1", "C: 1"]
+
+    move_clock(day)
+    expect dee.get("/boards/{coop.creek}/inbox").int_at("sent_this_week") == 0
+    expect send_up(dee, ids[0]).status() == 201
+  })
+}
+
+test "delegates who send at the same time share one limit" {
+  with_cooperative(coop => {
+    delegates = ["dee", "don", "dot"].map(name => coop.delegate(name, coop.creek))
+    ids = delegates.map(delegate => ask(delegate, coop.creek, "Why?"))
+    statuses =
+      simulate(only: [], () => tasks.map_index(3, i => send_up(delegates[i], ids[i]).status()))
+    expect statuses.sorted() == [201, 201, 409]
+  })
+}
+
+test "a grower on two local boards counts once at the boards above them" {
+  with_cooperative(coop => {
+    (dee, rae) = (coop.delegate("dee", coop.creek), coop.delegate("rae", coop.plains))
+    expect coop.seat("dee", coop.ridge, "delegate").status() == 200
+    sent = [coop.creek, coop.ridge].map(board => created(send_up(dee, ask(dee, board, "Freight?"))))
+    expect refusal(reword(dee, sent[0], "Too late")) == "403 not_a_delegate"
+
+    top = created(send_up(rae, created(combine(rae, sent, "Rail freight?"))))
+    expect coop.inbox(coop.nation) == ["Rail freight?: 1"]
+    expect refusal(send_up(coop.delegate("nat", coop.nation), top)) == "409 no_board_above"
   })
 }
