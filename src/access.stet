@@ -25,15 +25,20 @@ pub fn sign_as_delegate(state: State, tx: Tx, board: Str) -> Signature {
 }
 
 // The office, and anyone with a seat, may read all of the cooperative's business.
-fn is_insider(state: State, caller: SignedIn<Text>) -> Bool {
-  caller.role >= office_role or state.seats.count_by(it => it.member, caller.id) > 0
+pub fn permit_reading(state: State, caller: SignedIn<Text>) {
+  if caller.role < office_role and state.seats.count_by(it => it.member, caller.id) == 0 {
+    fail error.forbidden("you have no seat on any board", code: "no_seat")
+  }
 }
 
 pub fn permit_reading_board(state: State, caller: SignedIn<Text>, board: Str) {
-  if not is_insider(state, caller) { fail no_seat() }
+  permit_reading(state, caller)
   if not state.boards.has(board) { fail error.not_found() }
 }
 
-fn no_seat() -> error.Error {
-  error.forbidden("you have no seat on any board", code: "no_seat")
+// Its asker can follow a question even after they've lost their seat.
+pub fn permit_reading_question(state: State, caller: SignedIn<Text>, id: Str) {
+  if state.supports.get((id, caller.id)) is some(:asked) { return }
+  permit_reading(state, caller)
+  if not state.questions.has(id) { fail error.not_found() }
 }

@@ -2,6 +2,7 @@
 import error
 import server/saved_state { Tx }
 import ./access
+import ./progress { parts_of }
 import ./question { Question, QuestionId, QuestionText }
 import ./state { State }
 import ./support
@@ -35,6 +36,10 @@ pub fn ask(edit state: State, edit tx: Tx, board: Str, text: QuestionText) -> Qu
 pub fn second(edit state: State, tx: Tx, id: Str) {
   _ = access.sign_as_grower(state, tx, error.found(state.questions.get(id)).board)
   if has_seconded(state, tx.user_id, id) { return }
+  if parts_of(state.questions, id).status() is :answered {
+    fail error.conflict("that question has been answered", code: "already_answered")
+  }
+
   support.add_second(edit state.questions, edit state.supports, id, tx.user_id)
 }
 

@@ -1,10 +1,12 @@
 // What a delegate does. No question is edited: each step takes questions out of an inbox, and puts
-// new ones in their place, linked both ways.
+// new ones in their place, linked both ways. An answer ends the line.
 import error
 import server/saved_state { Tx }
 import ./access
 import ./board { no_board_above }
-import ./question { Question, QuestionId, QuestionText, Signature, Step, sent_in_week, stored }
+import ./question {
+  Answer, AnswerText, Question, QuestionId, QuestionText, Signature, Step, sent_in_week, stored,
+}
 import ./state { State }
 import ./support { supporters_of }
 import ./week { week_of }
@@ -58,6 +60,11 @@ pub fn send_up(edit state: State, edit tx: Tx, id: Str) -> QuestionId {
   successor = add(edit state, edit tx, Question { ..question, board: uplink.parent })
   retire(edit state, id, [successor])
   successor
+}
+
+pub fn answer(edit state: State, tx: Tx, id: Str, text: AnswerText) {
+  given = Answer { text, signature: sign_for(state, tx, id) }
+  _ = state.questions.update(id, question => { question.fate = :answered(given) })
 }
 
 // Fails unless the question is waiting in an inbox that the caller is a delegate for.

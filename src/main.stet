@@ -14,6 +14,7 @@ import ./routes/boards
 import ./routes/delegates
 import ./routes/growers
 import ./routes/seats
+import ./routes/tracking
 import ./state { database }
 
 fn add_routes(edit router: http.Router<Text>) {
@@ -22,6 +23,7 @@ fn add_routes(edit router: http.Router<Text>) {
   seats.add_routes(edit router)
   growers.add_routes(edit router)
   delegates.add_routes(edit router)
+  tracking.add_routes(edit router)
   router.health("/healthz", () => true)
 }
 

@@ -3,7 +3,8 @@ import server/access_test { Customer }
 import server/request_search
 import server/scenarios
 import ./scenes {
-  add_region, ask, combine, created, divide, log_in, reword, second, send_up, sign_up, with_server,
+  add_region, answer, ask, combine, created, divide, log_in, reword, second, send_up, sign_up,
+  with_server,
 }
 
 with scenarios
@@ -28,12 +29,17 @@ fn set_up_region(name: Str) -> Customer {
   parts = divide(delegate, reworded, ["For wheat?", "For oats?", "For rye?"])
   combined = created(combine(delegate, parts[..2], "For wheat and oats?"))
   _ = created(send_up(delegate, combined))
+  expect answer(delegate, parts[2], "In May.").status() == 200
   (outsider, spare) = (sign_up("{name}-outsider"), log_in(name))
   Customer {
     people: [delegate, grower],
     staff: [office],
     staff_only: ["POST /boards", "/boards/:id/limit", "/boards/:id/seats/:name"],
-    refused: [(outsider, "/boards/:id/*")],
+    refused: [
+      (outsider, "/boards/:id/*"),
+      (outsider, "/questions/*"),
+      (grower, "POST /questions/*"),
+    ],
     leavers: [(spare, spare.new_request("POST", "/logout", ""))],
   }
 }

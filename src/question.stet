@@ -10,14 +10,19 @@ pub type QuestionId = Text
 pub type QuestionText = Text
   where not unicode.trim(it).is_empty(), "can't be blank", it.char_count() <= 1_000
 
+pub type AnswerText = Text
+  where not unicode.trim(it).is_empty(), "can't be blank", it.char_count() <= 8_000
+
 // Who wrote something, from their seat on which board, and when.
 pub data Signature { member: MemberId, name: Text, board: BoardId, at: Moment }
 
 // How a question came to be. One that's `sent` is the same words, in the inbox of the board above.
 pub type Step = asked | reworded | combined | divided | sent
 
+pub data Answer { text: AnswerText, signature: Signature }
+
 // A question waits in its board's inbox until a delegate acts on it, which happens once.
-pub type Fate = waiting | became(List<QuestionId>)
+pub type Fate = waiting | became(List<QuestionId>) | answered(Answer)
 
 pub data Question {
   text: QuestionText,

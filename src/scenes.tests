@@ -96,6 +96,10 @@ pub fn divide(delegate: TestClient, id: Str, texts: [Text]) -> List<Text> {
 
 pub fn send_up(delegate: TestClient, id: Str) -> Reply { delegate.post("/questions/{id}/send", "") }
 
+pub fn answer(delegate: TestClient, id: Str, text: Str) -> Reply {
+  delegate.post("/questions/{id}/answer", wording(text))
+}
+
 // One field of each item in a reply's list.
 pub fn column(reply: Reply, list: Str, field: Str) -> List<Text> {
   List.filled_by(reply.int_at("{list}.size"), i => reply.text_at("{list}.{i}.{field}"))

@@ -4,7 +4,7 @@ import server/http { Created, Reply, Request, Response, SignedIn }
 import server/verbs { Verbs }
 import ../access
 import ../delegating { PartTexts, ToCombine }
-import ../question { QuestionText, sent_in_week }
+import ../question { AnswerText, QuestionText, sent_in_week }
 import ../state { database }
 import ./paging { Wanted }
 import ./views { QuestionView, respond_created }
@@ -15,6 +15,7 @@ pub fn add_routes(edit router: http.Router<Text>) {
   router.write("POST /questions/combine", post_combine)
   router.write("POST /questions/:id/divide", post_divide)
   router.write("POST /questions/:id/send", post_send)
+  router.write("POST /questions/:id/answer", post_answer)
 }
 
 data Inbox is Json {
@@ -71,5 +72,14 @@ fn post_send(caller: SignedIn<Text>, request: Request, id: Str) -> Response {
   database.write(request, caller, (state, tx) => {
     sent = delegating.send_up(edit state, edit tx, id)
     respond_created(state, sent)
+  })
+}
+
+data NewAnswer is Json { text: AnswerText }
+
+fn post_answer(caller: SignedIn<Text>, request: Request, id: Str, new: NewAnswer) -> Response {
+  database.write(request, caller, (state, tx) => {
+    delegating.answer(edit state, tx, id, new.text)
+    http.json_of(200, QuestionView(state, id))
   })
 }

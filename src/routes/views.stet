@@ -3,13 +3,21 @@
 import json { Json }
 import server/http { Created, Reply, Response }
 import ../board { BoardId, Tier }
-import ../question { Question, QuestionId, Signature, Step, inbox_size, rank_in_inbox, stored }
+import ../question {
+  Answer, Question, QuestionId, Signature, Step, inbox_size, rank_in_inbox, stored,
+}
 import ../state { State }
 
 pub data SignatureView { name: Text, board: BoardId, at: Moment }
 
 fn SignatureView.new(signature: Signature) -> SignatureView {
   SignatureView { name: signature.name, board: signature.board, at: signature.at }
+}
+
+pub data AnswerView { text: Text, by: SignatureView }
+
+fn AnswerView.new(answer: Answer) -> AnswerView {
+  AnswerView { text: answer.text, by: SignatureView(answer.signature) }
 }
 
 // Where a question is waiting.
@@ -36,6 +44,7 @@ pub data QuestionView is Json {
   supporters: Int,
   position: Position?,
   became: List<QuestionId>,
+  answer: AnswerView?,
 }
 
 pub fn QuestionView.new(state: State, id: Str) -> QuestionView {
@@ -50,6 +59,7 @@ pub fn QuestionView.new(state: State, id: Str) -> QuestionView {
     supporters: question.supporters,
     position: if question.fate is :waiting { Position(state, id, question) } else { none },
     became: question.successors(),
+    answer: if question.fate is :answered(answer) { AnswerView(answer) } else { none },
   }
 }
 

@@ -1,0 +1,70 @@
+import server/scenarios
+import ../scenes {
+  answer, ask, column, combine, created, divide, refusal, second, send_up, with_cooperative,
+}
+
+with scenarios
+
+test "each part's answer reaches every asker, and only the last makes a question answered" {
+  with_cooperative(coop => {
+    (ann, bo) = (coop.grower("ann", coop.creek), coop.grower("bo", coop.creek))
+    (dee, rae) = (coop.delegate("dee", coop.creek), coop.delegate("rae", coop.plains))
+    (both, rail) = (ask(ann, coop.creek, "Hours and freight?"), ask(bo, coop.creek, "Rail rates?"))
+    expect second(dee, both).status() == 200
+    parts = divide(dee, both, ["Hours?", "Freight?"])
+    freight = created(combine(dee, [parts[1], rail], "Freight rates?"))
+    national = created(send_up(rae, created(send_up(dee, freight))))
+    expect ann.get("/questions/{both}").text_at("status") == "unanswered"
+
+    expect refusal(answer(rae, national, "Not mine")) == "403 not_a_delegate"
+    expect answer(coop.delegate("nat", coop.nation), national, "Down 4%.").status() == 200
+    bos = bo.get("/me/questions")
+    expect column(bos, "items", "status") == ["answered"]
+    expect bos.text_at("items.0.parts.items.0.answer.text") == "Down 4%."
+    expect refusal(second(ann, rail)) == "409 already_answered"
+
+    anns = ann.get("/questions/{both}")
+    expect anns.text_at("status") == "partly_answered"
+    expect anns.int_at("parts_answered") == 1 and anns.int_at("parts_waiting") == 1
+    expect anns.text_at("parts.items.0.position.board_name") == "Creek"
+    expect anns.text_at("parts.items.1.answer.by.board") == coop.nation
+
+    expect answer(dee, parts[0], "Six to ten.").status() == 200
+    expect refusal(answer(dee, parts[0], "Never.")) == "409 not_waiting"
+    expect ann.get("/questions/{both}").text_at("status") == "answered"
+    expect column(dee.get("/me/seconds"), "items", "status") == ["answered"]
+    expect coop.inbox(coop.creek).is_empty() and coop.inbox(coop.nation).is_empty()
+  })
+}
+
+test "a question that's left behind shows its author its position, even once they have no seat" {
+  with_cooperative(coop => {
+    (ann, dee) = (coop.grower("ann", coop.creek), coop.delegate("dee", coop.creek))
+    left = ask(ann, coop.creek, "Left")
+    others = ["A", "B"].map(text => ask(dee, coop.creek, text))
+    for id in others { expect second(ann, id).status() == 200 }
+    expect ann.get("/me/questions").int_at("items.0.parts.items.0.position.rank") == 3
+
+    _ = created(send_up(dee, others[0]))
+    expect coop.office.delete("/boards/{coop.creek}/seats/ann").status() == 204
+    expect ann.get("/me/questions").int_at("items.0.parts.items.0.position.rank") == 2
+    expect ann.get("/questions/{left}").int_at("question.position.out_of") == 2
+    expect refusal(ann.get("/questions/{others[1]}")) == "403 no_seat"
+    expect refusal(ann.get("/me/seconds")) == "403 no_seat"
+    expect dee.get("/questions/nothing").status() == 404
+  })
+}
+
+test "parts beyond the first page still count, and can be paged to" {
+  with_cooperative(coop => {
+    dee = coop.delegate("dee", coop.creek)
+    id = ask(dee, coop.creek, "Six things?")
+    parts = divide(dee, id, ["A", "B", "C", "D", "E", "F"])
+    for part in parts[..5] { expect answer(dee, part, "Yes.").status() == 200 }
+
+    listed = dee.get("/me/questions")
+    expect listed.text_at("items.0.status") == "partly_answered"
+    rest = dee.get("/questions/{id}?from={listed.text_at("items.0.parts.next")}")
+    expect column(rest, "parts.items", "text") == ["F"] and not rest.contains("next")
+  })
+}
