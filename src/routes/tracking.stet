@@ -1,17 +1,36 @@
 // The routes that show what has become of a question.
+import format { Flat }
 import json { Json }
 import server/http { Request, SignedIn }
 import server/verbs { Verbs }
 import ../access
+import ../lineage { reach }
 import ../progress { Status, parts_of }
+import ../question { QuestionId, stored }
 import ../state { State, database }
+import ../wording { Change }
 import ./paging { Page, Wanted }
 import ./views { QuestionView }
 
 pub fn add_routes(edit router: http.Router<Text>) {
   router.read("GET /questions/:id", show)
+  router.read("GET /questions/:id/history", list_history)
+  router.read("GET /questions/:id/ancestry", list_ancestry)
   router.read("GET /me/questions", list_asked)
   router.read("GET /me/seconds", list_seconded)
+}
+
+// A question, with how its words differ from those of an earlier one.
+data Compared is Json {
+  question: Flat<QuestionView>,
+  compared_with: QuestionId,
+  changes: List<Change>,
+}
+
+fn Compared.new(state: State, id: Str, earlier: Str) -> Compared {
+  question = QuestionView(state, id)
+  changes = wording.changes(stored(state.questions, earlier).text, question.text)
+  Compared { question: Flat(question), compared_with: earlier, changes }
 }
 
 data Report is Json {
@@ -19,7 +38,7 @@ data Report is Json {
   status: Status,
   parts_answered: Int,
   parts_waiting: Int,
-  parts: Page<QuestionView>,
+  parts: Page<Compared>,
 }
 
 // In a list of reports, each has this many of its parts. Its own route goes on from their `next`.
@@ -32,7 +51,7 @@ fn Report.new(state: State, id: Str, wanted: Wanted) -> Report {
     status: parts.status(),
     parts_answered: parts.answered.size,
     parts_waiting: parts.waiting.size,
-    parts: paging.of_ids(parts.answered + parts.waiting, wanted, part => QuestionView(state, part)),
+    parts: paging.of_ids(parts.answered + parts.waiting, wanted, part => Compared(state, part, id)),
   }
 }
 
@@ -40,6 +59,42 @@ fn show(caller: SignedIn<Text>, request: Request, id: Str, wanted: Wanted) -> Re
   database.read(request, state => {
     access.permit_reading_question(state, caller, id)
     Report(state, id, wanted)
+  })
+}
+
+// Lists every step that has been taken with a question, oldest first.
+fn list_history(
+  caller: SignedIn<Text>,
+  request: Request,
+  id: Str,
+  wanted: Wanted,
+) -> Page<Compared> {
+  database.read(request, state => {
+    access.permit_reading_question(state, caller, id)
+    line = reach(state.questions, [id], :to_successors)
+    paging.of_ids(line.keys().filter(step => step != id), wanted, step => {
+      // A combined question has other people's sources too.
+      sources = stored(state.questions, step).sources
+      Compared(
+        state,
+        step,
+        sources.first_where(source => line.has(source)) else panic("links go both ways"),
+      )
+    })
+  })
+}
+
+// Lists every question that this one came from, oldest first.
+fn list_ancestry(
+  caller: SignedIn<Text>,
+  request: Request,
+  id: Str,
+  wanted: Wanted,
+) -> Page<QuestionView> {
+  database.read(request, state => {
+    access.permit_reading_question(state, caller, id)
+    ancestors = reach(state.questions, stored(state.questions, id).sources, :to_sources)
+    paging.of_ids(ancestors.keys(), wanted, ancestor => QuestionView(state, ancestor))
   })
 }
 

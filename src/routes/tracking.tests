@@ -1,6 +1,6 @@
 import server/scenarios
 import ../scenes {
-  answer, ask, column, combine, created, divide, refusal, second, send_up, with_cooperative,
+  answer, ask, column, combine, created, divide, refusal, reword, second, send_up, with_cooperative,
 }
 
 with scenarios
@@ -66,5 +66,32 @@ test "parts beyond the first page still count, and can be paged to" {
     expect listed.text_at("items.0.status") == "partly_answered"
     rest = dee.get("/questions/{id}?from={listed.text_at("items.0.parts.next")}")
     expect column(rest, "parts.items", "text") == ["F"] and not rest.contains("next")
+  })
+}
+
+test "an asker sees how their own words were changed, overall and at each step" {
+  with_cooperative(coop => {
+    (ann, dee) = (coop.grower("ann", coop.creek), coop.delegate("dee", coop.creek))
+    own = ask(ann, coop.creek, "Why is drying such a swindle?")
+    other = ask(dee, coop.creek, "Why is storage dear?")
+    polite = created(reword(dee, own, "Why is drying dear?"))
+    combined = created(combine(dee, [other, polite], "Why is handling dear?"))
+    sent = created(send_up(dee, combined))
+
+    report = ann.get("/questions/{own}")
+    expect report.text_at("question.text") == "Why is drying such a swindle?"
+    expect column(report, "parts.items.0.changes", "kind") == ["kept", "removed", "added", "kept"]
+    expect column(report, "parts.items.0.changes", "text")
+      == ["Why is ", "drying such a swindle", "handling dear", "?"]
+
+    history = ann.get("/questions/{own}/history")
+    expect column(history, "items", "step") == ["reworded", "combined", "sent"]
+    expect column(history, "items", "compared_with") == [own, polite, combined]
+    expect column(history, "items.1.changes", "text") == ["Why is ", "drying", "handling", " dear?"]
+    expect history.text_at("items.1.by.name") == "dee"
+
+    expect column(ann.get("/questions/{sent}/ancestry"), "items", "id")
+      == [own, other, polite, combined]
+    expect ann.get("/questions/{own}/ancestry").int_at("items.size") == 0
   })
 }
