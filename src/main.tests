@@ -53,5 +53,6 @@ test "each route refuses those whom it isn't for" {
 // This sends thousands of generated requests, and fails if one breaks a rule in state.stet, causes
 // a panic or gets a 500.
 test "no sequence of requests breaks a rule" (seed: request_search.Seed) {
+  set_time_limit(5m)
   request_search.run(with_national_board, seed, set_up_region)
 }

@@ -3,7 +3,7 @@
 import server/saved_state { Tx }
 import server/store
 import ./board { Board, BoardId, MemberId, Seat, office_role }
-import ./question { Questions }
+import ./question { Question, Questions, sent_in_week }
 import ./support { Supports }
 
 pub data SeatIndexes { member: store.Index<MemberId> }
@@ -58,5 +58,62 @@ pub State is saved_state.Stored {
     own_support = supports.all_changes(before.supports, ((_, grower), _, _) => grower == tx.user_id)
     kept_own_support = tx.keeps_rule("only a grower gives or withdraws their support", own_support)
     proved require kept_own_support
+
+    on_record = questions.all_changes(before.questions, (_, was, now) => is_on_record(was, now))
+    kept_on_record = tx.keeps_rule("no question or answer is rewritten or removed", on_record)
+    proved require kept_on_record
+
+    by_delegate = questions.all_changes(before.questions, (_, was, now) => {
+      question = was else return true
+      now?.fate == question.fate
+        or before.seats.get((question.board, tx.user_id))?.role == :delegate
+    })
+
+    kept_by_delegate = tx.keeps_rule("only its board's delegates act on a question", by_delegate)
+    proved require kept_by_delegate
+
+    carried_on = questions.all_changes(before.questions, (id, was, now) => {
+      question = now else return true
+      was?.fate == question.fate or is_carried_on(before, after, id, question)
+    })
+
+    tx.guard_rule("a question gives way only to others that wait", carried_on)
+
+    within_limit = questions.all_changes(before.questions, (_, was, now) => {
+      question = now else return true
+      was is not none
+        or question.board == question.signature.board
+        or is_within_limit(after, question)
+    })
+
+    tx.guard_rule("a board sends only upward, within its limit", within_limit)
   }
+}
+
+// All that changes in a stored question is its count of supporters and, once, its fate.
+fn is_on_record(was: Question?, now: Question?) -> Bool {
+  earlier = was else return true
+  later = now else return false
+  later == Question { ..earlier, supporters: later.supporters, fate: later.fate }
+    and (earlier.fate is :waiting or later.fate == earlier.fate)
+}
+
+// If the question has become others, they're new, they're waiting, and they point back to it.
+fn is_carried_on(before: State, after: State, id: Str, question: Question) -> Bool {
+  :became(successors) = question.fate else return true
+  not successors.is_empty() and successors.all(key => {
+    successor = after.questions.get(key) else return false
+    not before.questions.has(key)
+      and successor.fate is :waiting
+      and successor.sources.has(id)
+      and successor.signature.board == question.board
+  })
+}
+
+fn is_within_limit(state: State, sent: Question) -> Bool {
+  uplink = state.boards.get(sent.signature.board)?.uplink else return false
+  sent.step is :sent
+    and sent.board == uplink.parent
+    and sent_in_week(state.questions, sent.signature.board, sent.signature.at)
+      <= uplink.weekly_limit
 }

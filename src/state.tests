@@ -1,7 +1,7 @@
 // These tests break each rule in `State.rules` on purpose. The routes never do, so nothing else
 // would notice if a rule were weakened or removed.
 import ./board { Uplink }
-import ./question { Question, Signature }
+import ./question { Answer, Fate, Signature, Step }
 
 // Returns the name of the rule that refuses this member's edit, if one does.
 fn broken_rule(before: State, member: Str, make_edit: fn(edit State)) -> Text? {
@@ -61,4 +61,55 @@ test "only a grower gives or withdraws their support" {
   expect broken_rule(creek(), "dee", state => state.supports.put(("why", "dee"), :seconded)) is none
   expect broken_rule(creek(), "ann", state => state.supports.put(("why", "dee"), :seconded)) == rule
   expect broken_rule(creek(), "dee", state => state.supports.remove(("why", "ann"))) == rule
+}
+
+fn set_fate(edit state: State, id: Str, fate: Fate) {
+  expect state.questions.update(id, question => { question.fate = fate })
+}
+
+fn answered(text: Str) -> Fate { :answered(Answer { text, signature: signed_by("dee") }) }
+
+// Dee replaces a question with one in this board's inbox.
+fn take_step(edit state: State, id: Str, step: Step, board: Str) {
+  state.questions.put("{id}-next", Question { ..asked_by("dee"), step, board, sources: [id] })
+  set_fate(edit state, id, :became(["{id}-next"]))
+}
+
+test "no question or answer is rewritten or removed" {
+  rule = "no question or answer is rewritten or removed"
+  rewritten = Question { ..asked_by("ann"), text: "Why not?" }
+  expect broken_rule(creek(), "dee", state => state.questions.put("why", rewritten)) == rule
+  expect broken_rule(creek(), "dee", state => state.questions.remove("why")) == rule
+
+  var settled = creek()
+  set_fate(edit settled, "why", answered("Yes."))
+  expect broken_rule(settled, "dee", state => set_fate(edit state, "why", answered("No."))) == rule
+}
+
+test "only its board's delegates act on a question" {
+  rule = "only its board's delegates act on a question"
+  expect broken_rule(creek(), "dee", state => set_fate(edit state, "why", answered("Yes."))) is none
+  expect broken_rule(creek(), "ann", state => set_fate(edit state, "why", answered("Yes."))) == rule
+}
+
+test "a question gives way only to others that wait" {
+  rule = "a question gives way only to others that wait"
+  expect broken_rule(creek(), "dee", state => take_step(edit state, "why", :reworded, "creek"))
+    is none
+
+  fate: Fate = each(:became([]), :became(["nothing"]), :became(["why"]))
+  expect broken_rule(creek(), "dee", state => set_fate(edit state, "why", fate)) == rule
+}
+
+test "a board sends only upward, within its limit" {
+  rule = "a board sends only upward, within its limit"
+  expect broken_rule(creek(), "dee", state => take_step(edit state, "why", :sent, "plains")) is none
+  expect broken_rule(creek(), "dee", state => take_step(edit state, "why", :sent, "nation")) == rule
+  expect broken_rule(creek(), "dee", state => take_step(edit state, "why", :reworded, "plains"))
+    == rule
+
+  var spent = creek()
+  spent.questions.put("how", asked_by("ann"))
+  take_step(edit spent, "how", :sent, "plains")
+  expect broken_rule(spent, "dee", state => take_step(edit state, "why", :sent, "plains")) == rule
 }
