@@ -1,10 +1,11 @@
 // Tests of the server as a whole. Each group of routes has its own beside it, in routes/.
+import tasks
 import server/access_test { Customer }
 import server/request_search
-import server/scenarios
+import server/scenarios { Reply, TestClient }
 import ./scenes {
-  add_region, answer, ask, combine, created, divide, log_in, reword, second, send_up, sign_up,
-  with_server,
+  Cooperative, add_region, answer, ask, combine, created, divide, log_in, reword, second, send_up,
+  sign_up, with_cooperative, with_server, wording,
 }
 
 with scenarios
@@ -55,4 +56,39 @@ test "each route refuses those whom it isn't for" {
 test "no sequence of requests breaks a rule" (seed: request_search.Seed) {
   set_time_limit(5m)
   request_search.run(with_national_board, seed, set_up_region)
+}
+
+// This runs many times, each with a different fault: a crash, a power loss, a full disk or a failed
+// sync, at each write in turn.
+test "whatever fails, what was acknowledged is kept, and a retry does nothing twice" {
+  set_time_limit(5m)
+  with_cooperative(coop => {
+    (ann, dee) = (coop.grower("ann", coop.creek), coop.delegate("dee", coop.creek))
+    id = ask(dee, coop.creek, "Hours and freight?")
+    parts = divide(dee, id, ["Hours?", "Freight?"])
+    replies = simulate(() => tasks.map_index(4, i => busy_morning(i, coop, ann, dee, [id] + parts)))
+
+    report = dee.get("/questions/{id}")
+    expect report.int_at("parts.items.size") == 2
+    if replies[0].end is :status(201) { expect ann.get("/me/questions").contains("Seed?") }
+    if replies[1].end is :status(200) { expect report.int_at("question.supporters") == 2 }
+    if replies[2].end is :status(200) { expect report.contains("Six to ten.") }
+    if replies[3].end is :status(201) { expect coop.inbox(coop.plains).size == 1 }
+
+    retries = tasks.map_index(4, i => busy_morning(i, coop, ann, dee, [id] + parts).status())
+    expect retries == [201, 200, 200, 201]
+    expect coop.inbox(coop.creek) == ["Seed?: 1"] and coop.inbox(coop.plains) == ["Freight?: 2"]
+    expect dee.get("/boards/{coop.creek}/inbox").int_at("sent_this_week") == 1
+  })
+}
+
+// Sends one of four requests, each with its own idempotency key. `ids` is a question and its parts.
+fn busy_morning(i: Int, coop: Cooperative, ann: TestClient, dee: TestClient, ids: [Text]) -> Reply {
+  client = (if i < 2 { ann } else { dee }).with_header("idempotency-key", "key-{i}")
+  match i {
+    0 => client.post("/boards/{coop.creek}/questions", wording("Seed?"))
+    1 => second(client, ids[0])
+    2 => answer(client, ids[1], "Six to ten.")
+    else => send_up(client, ids[2])
+  }
 }

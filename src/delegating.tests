@@ -1,0 +1,188 @@
+// Compares long runs of growers' and delegates' actions with a plain model of SPEC.md. The model
+// has no links to walk and no stored counts: each question lists all that lie behind it.
+import random
+import server/saved_state
+import ./asking
+import ./board { Board, Seat, Tier, Uplink }
+import ./progress { Status, parts_of }
+import ./question { inbox_size, rank_in_inbox }
+
+// Boards 0 and 1 are local, 2 is regional and 3 is national.
+const national = 3
+const weekly_limit = 2
+const growers = 5
+
+fn parent_of(board: Int) -> Int { max(board + 1, 2) }
+
+data Entry {
+  id: Text,
+  board: Int,
+  hour: Int,
+  behind: Set<Int>,  // Itself and its whole ancestry, by position in the model.
+  asker: Int? = none,
+  seconders: Set<Int> = Set(),
+  is_replaced: Bool = false,
+  is_answered: Bool = false,
+}
+
+fn Entry.is_waiting(self) -> Bool { not @is_replaced and not @is_answered }
+
+// Hour 0 is the start of a Monday. `sends` has a board and a week for each question that was sent.
+data Model { hour: Int = 0, entries: List<Entry> = [], sends: List<(Int, Int)> = [] }
+
+fn Model.supporters(self, entry: Entry) -> Int {
+  List.filled_by(growers, grower => grower).count(grower => {
+    entry.behind.any(at => @entries[at].asker == grower or @entries[at].seconders.has(grower))
+  })
+}
+
+fn Model.score_in_hours(self, entry: Entry) -> Int {
+  waited =
+    entry.behind.keys().map(at => @hour - @entries[at].hour).max() else panic("it's behind itself")
+  @supporters(entry) * 24 + waited
+}
+
+fn Model.parts(self, at: Int) -> List<Entry> {
+  @entries.filter(entry => entry.behind.has(at) and not entry.is_replaced)
+}
+
+fn Model.status(self, at: Int) -> Status {
+  parts = @parts(at)
+  if parts.all(part => part.is_answered) { return :answered }
+  if parts.any(part => part.is_answered) { :partly_answered } else { :unanswered }
+}
+
+fn Model.replace(edit self, sources: [Int], ids: [Text], board: Int) {
+  for id in ids {
+    var behind = Set.of([@entries.size])
+    for source in sources {
+      behind.add_all(@entries[source].behind)
+      @entries[source].is_replaced = true
+    }
+
+    @entries.push(Entry { id, board, hour: @hour, behind })
+  }
+}
+
+fn Model.tx(self, member: Str) -> Tx {
+  saved_state.fake_tx(member, Moment.epoch() + 96h + 1h * @hour)
+}
+
+fn empty_boards() -> State {
+  var state = State {}
+  tiers: List<Tier> = [:local, :local, :regional, :national]
+  for board, tier in tiers {
+    uplink: Uplink? = if board == national {
+      none
+    } else {
+      Uplink { parent: "{parent_of(board)}", weekly_limit }
+    }
+
+    state.boards.put("{board}", Board { name: "Board", tier, uplink })
+    state.seats.put(("{board}", "dee"), Seat { name: "dee", role: :delegate })
+    if tier is not :local { continue }
+    for grower in 0..growers {
+      state.seats.put(("{board}", "{grower}"), Seat { name: "{grower}", role: :grower })
+    }
+  }
+
+  state
+}
+
+fn act_as_grower(edit state: State, edit model: Model, edit rng: random.Rng) {
+  grower = rng.below(growers)
+  var tx = model.tx("{grower}")
+  if model.entries.is_empty() or rng.below(4) == 0 {
+    board = rng.below(2)
+    id = asking.ask(edit state, edit tx, "{board}", "Why?")
+    model.entries.push(Entry {
+      id,
+      board,
+      hour: model.hour,
+      behind: Set.of([model.entries.size]),
+      asker: grower,
+    })
+
+    return
+  }
+
+  at = rng.below(model.entries.size)
+  entry = model.entries[at]
+  if entry.board > 1 {
+    expect asking.second(edit state, tx, entry.id) fails error.Error { status: 403, .. }
+  } else if entry.seconders.has(grower) {
+    asking.withdraw_second(edit state, tx, entry.id)
+    model.entries[at].seconders.retain(other => other != grower)
+  } else if entry.asker == grower or model.status(at) is :answered {
+    expect asking.second(edit state, tx, entry.id) fails error.Error { status: 409, .. }
+  } else {
+    asking.second(edit state, tx, entry.id)
+    model.entries[at].seconders.add(grower)
+  }
+}
+
+fn act_as_delegate(edit state: State, edit model: Model, edit rng: random.Rng) {
+  var tx = model.tx("dee")
+  waiting = List.filled_by(model.entries.size, i => i).filter(i => model.entries[i].is_waiting())
+  at = rng.choice(waiting) else return
+  Entry { id, board, .. } = model.entries[at]
+  match rng.below(7) {
+    0 => model.replace([at], [reword(edit state, edit tx, id, "How?")], board)
+    1 => model.replace([at], divide(edit state, edit tx, id, ["A?", "B?", "C?"]), board)
+    2 | 3 => {
+      sources =
+        waiting.filter(i => i == at or (model.entries[i].board == board and rng.below(2) == 0))
+      if sources.size < 2 { return }
+      combined = combine(edit state, edit tx, sources.map(i => model.entries[i].id), "All?")
+      model.replace(sources, [combined], board)
+    }
+    4 | 5 => {
+      send = (board, model.hour / (7 * 24))
+      if board == national or model.sends.count(earlier => earlier == send) == weekly_limit {
+        expect send_up(edit state, edit tx, id) fails error.Error { status: 409, .. }
+        return
+      }
+
+      model.replace([at], [send_up(edit state, edit tx, id)], parent_of(board))
+      model.sends.push(send)
+    }
+    else => {
+      answer(edit state, tx, id, "Because.")
+      model.entries[at].is_answered = true
+    }
+  }
+}
+
+fn expect_same(questions: question.Questions, model: Model) {
+  for at, entry in model.entries {
+    expect stored(questions, entry.id).supporters == model.supporters(entry)
+    parts = parts_of(questions, entry.id)
+    expect parts.status() == model.status(at)
+    expect (parts.answered + parts.waiting).sorted() == model.parts(at).map(part => part.id)
+  }
+
+  for board in 0..=national {
+    inbox = model.entries.filter(entry => entry.board == board and entry.is_waiting())
+    expect inbox_size(questions, "{board}") == inbox.size
+    for ahead, entry in inbox.sorted_by(waiting => -model.score_in_hours(waiting)) {
+      expect rank_in_inbox(questions, entry.id, stored(questions, entry.id)) == ahead + 1
+    }
+  }
+}
+
+test "supporters, statuses, positions and limits agree with the model" (seed: u32) {
+  set_time_limit(120s)
+  var state = empty_boards(), model = Model {}, rng = random.new(seed)
+  for _ in 0..12 {
+    for _ in 0..10 {
+      model.hour += 6 * (1 + rng.below(2))  // Coarse steps make ties in the ranking common.
+      if rng.below(5) < 3 {
+        act_as_grower(edit state, edit model, edit rng)
+      } else {
+        act_as_delegate(edit state, edit model, edit rng)
+      }
+    }
+
+    expect_same(state.questions, model)
+  }
+}
