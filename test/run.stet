@@ -1,19 +1,19 @@
-// A short check of the built server, for what a simulation can't show: real sockets and files,
-// speed and memory. Add your spec's largest sizes and loads here. Tests of behavior, races and
-// failures go in src/main.tests.
-//
-// stet runs this in an empty folder, with the program's path in PROGRAM, a free port in PORT, and
-// its address in URL. For more ports, use the next few.
+// Runs the largest of each request through the built server, and reads the results after a kill.
+// It starts in an empty folder, with the program's path in PROGRAM and its address in URL.
 import exec
 import json { Json }
 import settings
 import unix
 import web
 
-data Login is Json { name: Text, password: Text }
+const password = "wheat and barley"
+
 data Joined is Json { token: Text }
-data Board is Json { id: Text, name: Text }
-data Boards is Json { items: List<Board> }
+data Made is Json { id: Text }
+data Divided is Json { parts: List<Made> }
+data Listed is Json { items: List<Made> }
+data Report is Json { status: Text, parts_answered: Int }
+data Reports is Json { items: List<Report>, next: Text? }
 
 // Starts the server, and waits until it says that it's ready.
 fn start() -> exec.Child {
@@ -23,7 +23,7 @@ fn start() -> exec.Child {
     error: :inherit,
     settings: [
       exec.EnvVar { name: "OFFICE_NAME", value: "office" },
-      exec.EnvVar { name: "OFFICE_PASSWORD", value: "wheat and barley" },
+      exec.EnvVar { name: "OFFICE_PASSWORD", value: password },
     ],
     overrides: exec.any_environment(),
   }
@@ -33,18 +33,77 @@ fn start() -> exec.Child {
   server
 }
 
-fn main() {
+// `route` is "join" or "login".
+fn enter(route: Str, name: Str) -> web.Client {
   url = settings.url("URL") else panic("URL isn't set")
-  var api = web.Client { site: web.site(url) }, server = start()
-  login = Login { name: "office", password: "wheat and barley" }
-  token = api.post_json<Joined>("/login", json.encode(login)).token
-  api.auth = web.bearer_from_secret(copy token, url)
-  board = api.post_json<Board>("/boards", `{"name":"Nation"}`)
+  var client = web.Client { site: web.site(url) }
+  login = json.object().put("name", name).put("password", password).finish()
+  token = client.post_json<Joined>("/{route}", login).token
+  client.auth = web.bearer_from_secret(copy token, url)
+  client
+}
 
-  // The board is really on the disk.
+// Returns a local board, on which these members are delegates.
+fn set_up_boards(delegates: [Str]) -> Text {
+  office = enter("login", "office")
+  var board = office.post_json<Made>("/boards", `{"name":"Nation"}`).id
+  for name in ["Plains", "Creek"] {
+    body = json.object().put("name", name).put("parent", board).put("weekly_limit", 1).finish()
+    board = office.post_json<Made>("/boards", body).id
+  }
+
+  seat = web.Request { method: "PUT", body: :json(`{"role":"delegate"}`) }
+  for name in delegates { _ = office.request("/boards/{board}/seats/{name}", seat) }
+  board
+}
+
+fn wording(text: Str) -> Text { json.object().put("text", text).finish() }
+
+// Asks as many questions as one grower may in a week.
+fn ask_quota(grower: web.Client, board: Str, text: Str) -> List<Text> {
+  List.filled_by(100, _ => grower.post_json<Made>("/boards/{board}/questions", wording(text)).id)
+}
+
+// A page of reports this large ends before its limit.
+fn own_reports(grower: web.Client) -> List<Report> {
+  var reports = List<Report>(), cursor = ""
+  loop {
+    page = grower.get_json<Reports>("/me/questions?limit=100&from={cursor}")
+    reports.extend(page.items)
+    cursor = page.next else return reports
+  }
+}
+
+fn main() {
+  var server = start()
+  (dee, don) = (enter("join", "dee"), enter("join", "don"))
+  board = set_up_boards(["dee", "don"])
+
+  // Every other word changes, which makes the longest list of changes.
+  (asked, reworded) = ("🌾 a ".repeat(250), "🌾 b ".repeat(250))
+  ids = ask_quota(dee, board, asked) + ask_quota(don, board, asked)
+  combination = json.object().put("questions", ids).put("text", reworded).finish()
+  combined = dee.post_json<Made>("/questions/combine", combination).id
+  division = json.object().put("parts", List.filled(20, reworded)).finish()
+  for part in dee.post_json<Divided>("/questions/{combined}/divide", division).parts {
+    _ = dee.post_json<Made>("/questions/{part.id}/answer", wording("🌾".repeat(8_000)))
+  }
+
   _ = exec.stop(server, :kill, 0s)
   server = start()
-  if api.get_json<Boards>("/boards").items != [board] { panic("the board is lost") }
+
+  if own_reports(don) != List.filled(100, Report { status: "answered", parts_answered: 20 }) {
+    panic("an answer is lost")
+  }
+
+  if don.get_json<Listed>("/questions/{ids[0]}/history").items.size != 21 {
+    panic("a step is lost")
+  }
+
+  if don.get_json<Listed>("/questions/{combined}/ancestry?limit=100").items.map(made => made.id)
+      != ids[..100] {
+    panic("an ancestor is lost")
+  }
 
   // On Windows, :term is a kill.
   stopped = exec.stop(server, :term, 10s)

@@ -11,11 +11,16 @@ import ./views { QuestionView, respond_created }
 
 pub fn add_routes(edit router: http.Router<Text>) {
   router.read("GET /boards/:id/inbox", list_inbox)
-  router.write("POST /questions/:id/reword", post_reword)
-  router.write("POST /questions/combine", post_combine)
-  router.write("POST /questions/:id/divide", post_divide)
-  router.write("POST /questions/:id/send", post_send)
   router.write("POST /questions/:id/answer", post_answer)
+
+  // These count the supporters in a question's whole ancestry, which at the national board may be
+  // most of the cooperative's.
+  router.with(http.Options { cpu: 1s }, group => {
+    group.write("POST /questions/:id/reword", post_reword)
+    group.write("POST /questions/combine", post_combine)
+    group.write("POST /questions/:id/divide", post_divide)
+    group.write("POST /questions/:id/send", post_send)
+  })
 }
 
 data Inbox is Json {
