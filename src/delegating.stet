@@ -86,6 +86,11 @@ fn derive(
   signature: Signature,
   text: QuestionText,
 ) -> Question {
+  claim result.supporters == supporters_of(state.questions, state.supports, sources).size
+  claim every id in sources {
+    result.first_asked <= stored(state.questions, id).first_asked
+  }
+
   waits = sources.map(id => stored(state.questions, id).first_asked)
   Question {
     text,

@@ -8,7 +8,29 @@ pub type Status = unanswered | partly_answered | answered
 // A question's parts are the ends of its line: itself, until a delegate makes others out of it.
 pub data Parts { answered: List<QuestionId> = [], waiting: List<QuestionId> = [] }
 
+spec fn is_waiting(questions: Questions, id: Str) -> Bool {
+  questions.row(id)?.fate is some(:waiting)
+}
+
+spec fn has_answer(questions: Questions, id: Str) -> Bool {
+  questions.row(id)?.fate is some(:answered(_))
+}
+
 pub fn parts_of(questions: Questions, id: Str) -> Parts {
+  spec line = reach(questions, [id], :to_successors)
+  claim every part: Text {
+    result.waiting.has(part) == (line.has(part) and is_waiting(questions, part))
+  }
+
+  claim every part: Text {
+    result.answered.has(part) == (line.has(part) and has_answer(questions, part))
+  }
+
+  // It's marked answered just when something in its line has an answer, and nothing still waits.
+  claim (result.status() is :answered)
+    == ((any part in line { has_answer(questions, part) })
+      and not any part in line { is_waiting(questions, part) })
+
   var parts = Parts {}
   for descendant in reach(questions, [id], :to_successors) {
     match stored(questions, descendant).fate {

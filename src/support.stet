@@ -23,12 +23,30 @@ pub type Supports = store.Table<(QuestionId, MemberId), Support, store.InMemory,
 
 // The growers who asked or seconded any of these questions, or any question that they came from.
 pub fn supporters_of(questions: Questions, supports: Supports, ids: [QuestionId]) -> Set<MemberId> {
+  spec ancestry = reach(questions, ids, :to_sources)
+  claim every grower: Text {
+    result.has(grower) == any id in ancestry { supports.row((id, grower)) is not none }
+  }
+
   var growers = Set<MemberId>()
-  for ancestor in reach(questions, ids, :to_sources) {
-    for (_, grower) in supports.keys_in(:under(ancestor)) { growers.add(grower) }
+  ancestors = reach(questions, ids, :to_sources).keys()
+  for at, ancestor in ancestors {
+    invariant every grower: Text {
+      growers.has(grower) == any id in ancestors[..at] { supports.row((id, grower)) is not none }
+    }
+
+    growers.extend(direct_supporters(supports, ancestor))
   }
 
   growers
+}
+
+fn direct_supporters(supports: Supports, id: Str) -> List<MemberId> {
+  claim every grower: Text {
+    result.has(grower) == (supports.row((id, grower)) is not none)
+  }
+
+  supports.keys_in(:under(id)).map(((_, grower)) => grower)
 }
 
 // Adds a grower's second, and counts them wherever it's the first of their support to arrive.
