@@ -5,7 +5,8 @@ import server/saved_state { Tx }
 import ./access
 import ./board { no_board_above }
 import ./question {
-  Answer, AnswerText, Question, QuestionId, QuestionText, Signature, Step, sent_in_week, stored,
+  Answer, AnswerText, Question, QuestionId, QuestionText, Questions, Signature, Step, sent_in_week,
+  stored,
 }
 import ./state { State }
 import ./support { supporters_of }
@@ -20,32 +21,49 @@ pub type PartTexts = List<QuestionText> where 2 <= it.size <= 20
 pub fn reword(edit state: State, edit tx: Tx, id: Str, text: QuestionText) -> QuestionId {
   signature = sign_for(state, tx, id)
   successor = add(edit state, edit tx, derive(state, [id], :reworded, signature, text))
-  retire(edit state, id, [successor])
+  retire(edit state.questions, id, [successor])
   successor
 }
 
 pub fn combine(edit state: State, edit tx: Tx, ids: ToCombine, text: QuestionText) -> QuestionId {
   error.check(Set.of(ids).size == ids.size, "a question is listed twice")
   signature = sign_for(state, tx, ids[0])
-  for id in ids {
+  for at, id in ids {
+    invariant every key in ids[..at] {
+      state.questions.row(key) is some(source)
+        and source.board == signature.board
+        and source.fate is :waiting
+    }
+
     if sign_for(state, tx, id).board != signature.board {
       fail error.conflict("those questions are in different inboxes", code: "different_boards")
     }
   }
 
   successor = add(edit state, edit tx, derive(state, ids, :combined, signature, text))
-  for id in ids { retire(edit state, id, [successor]) }
+  retire_all(edit state.questions, ids, [successor])
   successor
 }
 
 pub fn divide(edit state: State, edit tx: Tx, id: Str, texts: PartTexts) -> List<QuestionId> {
   first = derive(state, [id], :divided, sign_for(state, tx, id), texts[0])
   var parts = List<QuestionId>()
-  for text in texts {
+  for at, text in texts {
+    invariant parts.size == at
+    invariant every key: Text {
+      if parts.has(key) {
+        (old state).questions.row(key) is none
+          and state.questions.row(key) is some(part)
+          and part == Question { ..first, text: part.text }
+      } else {
+        state.questions.row(key) == (old state).questions.row(key)
+      }
+    }
+
     parts.push(add(edit state, edit tx, Question { ..first, text }))
   }
 
-  retire(edit state, id, parts)
+  retire(edit state.questions, id, parts)
   parts
 }
 
@@ -58,7 +76,7 @@ pub fn send_up(edit state: State, edit tx: Tx, id: Str) -> QuestionId {
 
   question = derive(state, [id], :sent, signature, stored(state.questions, id).text)
   successor = add(edit state, edit tx, Question { ..question, board: uplink.parent })
-  retire(edit state, id, [successor])
+  retire(edit state.questions, id, [successor])
   successor
 }
 
@@ -114,6 +132,35 @@ fn add(edit state: State, edit tx: Tx, take question: Question) -> QuestionId {
   id
 }
 
-fn retire(edit state: State, id: Str, successors: [QuestionId]) {
-  _ = state.questions.update(id, question => { question.fate = :became(successors) })
+fn retire(edit questions: Questions, id: Str, successors: List<QuestionId>) {
+  _ = questions.update(id, question => { question.fate = :became(successors) })
+}
+
+fn retire_all(edit questions: Questions, ids: [QuestionId], successors: List<QuestionId>) {
+  claim are_retired(old questions, questions, ids, successors)
+
+  for at, id in ids {
+    invariant are_retired(old questions, questions, ids[..at], successors)
+
+    retire(edit questions, id, successors)
+  }
+}
+
+// These questions have become `successors`, and nothing else has changed.
+spec fn are_retired(
+  before: Questions,
+  after: Questions,
+  ids: [QuestionId],
+  successors: List<QuestionId>,
+) -> Bool {
+  every id: Text {
+    if ids.has(id) and before.row(id) is some(was) {
+      after.row(id) is some(now)
+        and now.fate is :became(next)
+        and next == successors
+        and now == Question { ..was, fate: now.fate }
+    } else {
+      after.row(id) == before.row(id)
+    }
+  }
 }

@@ -77,7 +77,8 @@ pub State is saved_state.Stored {
       was?.fate == question.fate or is_carried_on(before, after, id, question)
     })
 
-    tx.guard_rule("a question gives way only to others that wait", carried_on)
+    kept_carried_on = tx.keeps_rule("a question gives way only to others that wait", carried_on)
+    proved require kept_carried_on
 
     within_limit = questions.all_changes(before.questions, (_, was, now) => {
       question = now else return true
@@ -86,7 +87,8 @@ pub State is saved_state.Stored {
         or is_within_limit(after, question)
     })
 
-    tx.guard_rule("a board sends only upward, within its limit", within_limit)
+    kept_within_limit = tx.keeps_rule("a board sends only upward, within its limit", within_limit)
+    proved require kept_within_limit
   }
 }
 

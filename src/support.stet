@@ -3,7 +3,7 @@
 import server/store
 import ./board { MemberId }
 import ./lineage { reach }
-import ./question { QuestionId, Questions }
+import ./question { Question, QuestionId, Questions }
 
 pub type Support = asked | seconded
 
@@ -51,19 +51,41 @@ fn direct_supporters(supports: Supports, id: Str) -> List<MemberId> {
 
 // Adds a grower's second, and counts them wherever it's the first of their support to arrive.
 pub fn add_second(edit questions: Questions, edit supports: Supports, id: Str, grower: Str) {
-  for gained in not_supported(questions, supports, id, grower) {
-    _ = questions.update(gained, question => { question.supporters += 1 })
-  }
-
+  gained = not_supported(questions, supports, id, grower)
+  adjust_counts(edit questions, gained, 1)
   supports.insert((id, grower), :seconded)
 }
 
 // Removes a grower's second, and stops counting them wherever no other support of theirs arrives.
 pub fn remove_second(edit questions: Questions, edit supports: Supports, id: Str, grower: Str) {
   supports.remove((id, grower))
-  for lost in not_supported(questions, supports, id, grower) {
-    _ = questions.update(lost, question => { question.supporters -= 1 })
+  lost = not_supported(questions, supports, id, grower)
+  adjust_counts(edit questions, lost, -1)
+}
+
+fn adjust_counts(edit questions: Questions, ids: Set<QuestionId>, change: Int) {
+  claim every id: Text {
+    is_adjusted((old questions).row(id), questions.row(id), if ids.has(id) { change } else { 0 })
   }
+
+  for key in ids {
+    invariant every id: Text {
+      is_adjusted(
+        (old questions).row(id),
+        questions.row(id),
+        if ids.has(id) and not _rest.has(id) { change } else { 0 },
+      )
+    }
+
+    _ = questions.update(key, question => { question.supporters += change })
+  }
+}
+
+spec fn is_adjusted(was: Question?, now: Question?, change: Int) -> Bool {
+  earlier = was else return now is none
+  now is some(later)
+    and later.supporters == earlier.supporters + change
+    and later == Question { ..earlier, supporters: later.supporters }
 }
 
 // Of this question and all that came from it, those that the grower's support doesn't reach.
@@ -72,9 +94,9 @@ fn not_supported(
   supports: Supports,
   id: Str,
   grower: Str,
-) -> List<QuestionId> {
+) -> Set<QuestionId> {
   keys = supports.all_with_key(it => it.asker, grower).keys()
     + supports.all_with_key(it => it.seconder, grower).keys()
   supported = reach(questions, keys.map(key => key.0), :to_successors)
-  reach(questions, [id], :to_successors).difference(supported).keys()
+  reach(questions, [id], :to_successors).difference(supported)
 }
