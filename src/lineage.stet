@@ -67,11 +67,9 @@ pub fn reach(questions: Questions, starts: [QuestionId], direction: Direction) -
   while pending.pop() is some(id) {
     invariant starts.all(key => found.has(key)) and pending.all(key => found.has(key))
     invariant is_closed(questions, found, pending, direction)
-    invariant are_reachable(questions, found, starts, direction)
 
     linked = links(questions, id, direction)
     for at, next in linked {
-      invariant starts.all(key => found.has(key)) and pending.all(key => found.has(key))
       invariant found.has(id) and linked[..at].all(key => found.has(key))
       invariant is_closed(questions, found, pending + [id], direction)
       invariant are_reachable(questions, found, starts, direction)

@@ -69,14 +69,6 @@ fn adjust_counts(edit questions: Questions, ids: Set<QuestionId>, change: Int) {
   }
 
   for key in ids {
-    invariant every id: Text {
-      is_adjusted(
-        (old questions).row(id),
-        questions.row(id),
-        if ids.has(id) and not _rest.has(id) { change } else { 0 },
-      )
-    }
-
     _ = questions.update(key, question => { question.supporters += change })
   }
 }
