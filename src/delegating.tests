@@ -186,3 +186,17 @@ test "supporters, statuses, positions and limits agree with the model" (seed: u3
     expect_same(state.questions, model)
   }
 }
+
+test "a delegate writes at most 5,000 questions a week, and can still answer" {
+  set_time_limit(120s)
+  var state = empty_boards(), tx = Model {}.tx("dee")
+  var waiting: List<Text> = [asking.ask(edit state, edit tx, "0", "Why?")]
+  for at in 0..250 {
+    waiting.append(divide(edit state, edit tx, waiting[at], List.filled(20, "Part?")))
+  }
+
+  expect reword(edit state, edit tx, waiting[250], "How?") fails error.Error { status: 409, .. }
+  answer(edit state, tx, waiting[251], "Because.")
+  tx = Model { hour: 7 * 24 }.tx("dee")
+  _ = reword(edit state, edit tx, waiting[250], "How?")
+}

@@ -1,7 +1,7 @@
 import tasks
 import server/scenarios { day, kill, move_clock, start }
 import ../scenes {
-  ask, combine, created, divide, refusal, reword, second, send_up, with_cooperative,
+  answer, ask, column, combine, created, divide, refusal, reword, second, send_up, with_cooperative,
 }
 
 with scenarios
@@ -154,5 +154,27 @@ test "a grower on two local boards counts once at the boards above them" {
     top = created(send_up(rae, created(combine(rae, sent, "Rail freight?"))))
     expect coop.inbox(coop.nation) == ["Rail freight?: 1"]
     expect refusal(send_up(coop.delegate("nat", coop.nation), top)) == "409 no_board_above"
+  })
+}
+
+test "an inbox's ranks run on from one page to the next" {
+  with_cooperative(coop => {
+    dee = coop.delegate("dee", coop.creek)
+    for text in ["A", "B", "C"] { _ = ask(dee, coop.creek, text) }
+
+    first = dee.get("/boards/{coop.creek}/inbox?limit=2")
+    rest = dee.get("/boards/{coop.creek}/inbox?from={first.text_at("next")}")
+    expect column(first, "items", "position.rank") == ["1", "2"]
+    expect column(rest, "items", "position.rank") == ["3"] and rest.text_at("items.0.text") == "C"
+  })
+}
+
+test "an answer has 1 to 8,000 characters" {
+  with_cooperative(coop => {
+    dee = coop.delegate("dee", coop.creek)
+    id = ask(dee, coop.creek, "Why?")
+    expect answer(dee, id, " ").status() == 400
+    expect answer(dee, id, "é".repeat(8_001)).status() == 400
+    expect answer(dee, id, "é".repeat(8_000)).status() == 200
   })
 }
