@@ -15,6 +15,8 @@ SPEC.md is silent on these. Each says what the service does today.
   ancestry crosses boards. Questions are signed, and there are no private ones.
 - **Whose are the parts when a combined question is divided?** Every part belongs to all of the
   askers, so each of them waits for all of the parts.
+- **What if a member forgets their password?** The service sends no mail, and has no way to change
+  or reset one. The office can seat a new account, but that counts as another grower.
 
 ## Rules that must always hold
 1. I count once toward a question, however many paths carry my support to it.
@@ -24,3 +26,21 @@ SPEC.md is silent on these. Each says what the service does today.
 5. A board never sends more questions upward than its limit.
 6. A question never ranks below one that has fewer supporters and has waited less.
 7. Only I give or withdraw my support, and only a board's delegates act on its inbox.
+
+## Other rules
+- A member may sit on several boards, with one role on each. Growers sit only on local boards, and
+  a local board's delegates may ask and second there too.
+- A delegate isn't a supporter of what they reword, combine, divide or send, unless they second it.
+- Any question of a local board can be seconded until it's fully answered, even after it has been
+  replaced or sent up. The second counts toward all that came from it, and not toward its sources.
+- An asker counts as a supporter. They can't second, edit or withdraw their own question.
+- Someone who loses their seat keeps their questions, and their seconds stand.
+- Only questions that are waiting in the same inbox can be combined.
+- Of two questions with the same score, the one whose id was made first ranks higher.
+- Unused sends don't carry over. A new limit applies at once, and a limit of 0 stops a board sending.
+- Boards can't be moved, renamed or removed. Accounts can't be renamed or deleted.
+- A question has up to 1,000 characters, and an answer up to 8,000. Neither may be blank.
+- One step combines 2 to 200 questions, or divides one into 2 to 20.
+- In a week, a member may ask 100 questions, and a delegate's steps may make 5,000.
+- In a list of reports, each has its first five parts. `GET /questions/:id?from=` gives the rest.
+- An inbox is ranked live, so a question that moves while it's being paged may be missed or repeated.

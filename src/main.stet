@@ -1,4 +1,11 @@
 // Carries growers' questions up through a cooperative's boards, and the answers back down.
+//
+// What must never happen, and what stops it:
+// - A grower counts twice. support.stet counts a set of growers, and never adds two counts.
+// - A question is marked answered while a part waits. progress.stet works that out from the parts.
+// - A question ranks below a weaker one. ranking.stet has the order and its proofs.
+// - A question is lost or rewritten, a board passes its limit, or someone acts without the right.
+//   `State.rules` in state.stet refuses those, whichever route tries.
 
 import cores
 import settings
