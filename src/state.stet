@@ -3,7 +3,7 @@
 import server/saved_state { Tx }
 import server/store
 import ./board { Board, BoardId, MemberId, Seat, office_role }
-import ./question { Question, Questions, sent_in_week }
+import ./question { Question, Questions, Signature, sent_in_week }
 import ./support { Supports }
 
 pub data SeatIndexes { member: store.Index<MemberId> }
@@ -45,11 +45,7 @@ pub State is saved_state.Stored {
     truly_signed = questions.all_new_values(
       before.questions,
       question => question.signature,
-      signature => {
-        signature.member == tx.user_id
-          and signature.at == tx.now
-          and before.seats.has((signature.board, tx.user_id))
-      },
+      signature => is_callers(before, tx, signature),
     )
     kept_truly_signed =
       tx.keeps_rule("a question is signed by the member who wrote it", truly_signed)
@@ -64,13 +60,24 @@ pub State is saved_state.Stored {
     proved require kept_on_record
 
     by_delegate = questions.all_changes(before.questions, (_, was, now) => {
-      question = was else return true
+      question = was else return now?.fate is some(:waiting)
       now?.fate == question.fate
         or before.seats.get((question.board, tx.user_id))?.role == :delegate
     })
 
     kept_by_delegate = tx.keeps_rule("only its board's delegates act on a question", by_delegate)
     proved require kept_by_delegate
+
+    answer_signed = questions.all_changes(before.questions, (_, was, now) => {
+      question = now else return true
+      :answered(answer) = question.fate else return true
+      was?.fate == question.fate
+        or (is_callers(before, tx, answer.signature) and answer.signature.board == question.board)
+    })
+
+    kept_answer_signed =
+      tx.keeps_rule("an answer is signed by the delegate who gave it", answer_signed)
+    proved require kept_answer_signed
 
     carried_on = questions.all_changes(before.questions, (id, was, now) => {
       question = now else return true
@@ -90,6 +97,12 @@ pub State is saved_state.Stored {
     kept_within_limit = tx.keeps_rule("a board sends only upward, within its limit", within_limit)
     proved require kept_within_limit
   }
+}
+
+// The signature has the caller's own id and name, a board that they sit on, and the present time.
+fn is_callers(state: State, tx: Tx, signature: Signature) -> Bool {
+  seat = state.seats.get((signature.board, tx.user_id)) else return false
+  signature.member == tx.user_id and signature.name == seat.name and signature.at == tx.now
 }
 
 // All that changes in a stored question is its count of supporters and, once, its fate.

@@ -1,7 +1,7 @@
 // These tests break each rule in `State.rules` on purpose. The routes never do, so nothing else
 // would notice if a rule were weakened or removed.
 import ./board { Uplink }
-import ./question { Answer, Fate, Signature, Step }
+import ./question { Answer, Fate, Step }
 
 // Returns the name of the rule that refuses this member's edit, if one does.
 fn broken_rule(before: State, member: Str, make_edit: fn(edit State)) -> Text? {
@@ -24,6 +24,16 @@ test "only the office changes boards and seats" {
 
 fn signed_by(member: Str) -> Signature {
   Signature { member, name: member, board: "creek", at: Moment.epoch() }
+}
+
+// Tries each way of getting one part of a signature wrong.
+fn forgery_of(signature: Signature) -> Signature {
+  each(
+    Signature { ..signature, member: "bo" },
+    Signature { ..signature, name: "bo" },
+    Signature { ..signature, board: "ridge" },
+    Signature { ..signature, at: signature.at - 1ms },
+  )
 }
 
 fn asked_by(member: Str) -> Question {
@@ -54,6 +64,9 @@ test "a question is signed by the member who wrote it" {
   expect broken_rule(creek(), "ann", state => state.questions.put("new", asked_by("ann"))) is none
   expect broken_rule(creek(), "dee", state => state.questions.put("new", asked_by("ann"))) == rule
   expect broken_rule(creek(), "eve", state => state.questions.put("new", asked_by("eve"))) == rule
+
+  forged = Question { ..asked_by("ann"), signature: forgery_of(signed_by("ann")) }
+  expect broken_rule(creek(), "ann", state => state.questions.put("new", forged)) == rule
 }
 
 test "only a grower gives or withdraws their support" {
@@ -90,6 +103,18 @@ test "only its board's delegates act on a question" {
   rule = "only its board's delegates act on a question"
   expect broken_rule(creek(), "dee", state => set_fate(edit state, "why", answered("Yes."))) is none
   expect broken_rule(creek(), "ann", state => set_fate(edit state, "why", answered("Yes."))) == rule
+
+  settled = Question { ..asked_by("ann"), fate: answered("Yes.") }
+  expect broken_rule(creek(), "ann", state => state.questions.put("new", settled)) == rule
+}
+
+test "an answer is signed by the delegate who gave it" {
+  rule = "an answer is signed by the delegate who gave it"
+  var before = creek()
+  before.seats.put(("ridge", "dee"), Seat { name: "dee", role: :delegate })
+  signature = each(signed_by("ann"), forgery_of(signed_by("dee")))
+  fate = Fate.answered(Answer { text: "Yes.", signature })
+  expect broken_rule(before, "dee", state => set_fate(edit state, "why", fate)) == rule
 }
 
 test "a question gives way only to others that wait" {
