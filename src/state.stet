@@ -3,7 +3,7 @@
 import server/saved_state { Tx }
 import server/store
 import ./board { Board, BoardId, MemberId, Seat, office_role }
-import ./question { Question, Questions, Signature, sent_in_week }
+import ./question { Question, Questions, Signature, Step, sent_in_week }
 import ./support { Supports }
 
 pub data SeatIndexes { member: store.Index<MemberId> }
@@ -87,16 +87,35 @@ pub State is saved_state.Stored {
     kept_carried_on = tx.keeps_rule("a question gives way only to others that wait", carried_on)
     proved require kept_carried_on
 
-    within_limit = questions.all_changes(before.questions, (_, was, now) => {
-      question = now else return true
-      was is not none
-        or question.board == question.signature.board
-        or is_within_limit(after, question)
+    descended = after.all_new_questions(before, (id, new) => is_descended(before, after, id, new))
+    kept_descended = tx.keeps_rule("a question's sources all gave way to it", descended)
+    proved require kept_descended
+
+    wait_kept = after.all_new_questions(before, (_, new) => has_longest_wait(before, new))
+    kept_wait = tx.keeps_rule("a wait runs from when the oldest source was asked", wait_kept)
+    proved require kept_wait
+
+    same_words = after.all_new_questions(before, (_, new) => {
+      new.step is not :sent or new.sources.all(id => before.questions.get(id)?.text == new.text)
+    })
+
+    kept_same_words = tx.keeps_rule("a question is sent upward in the same words", same_words)
+    proved require kept_same_words
+
+    within_limit = after.all_new_questions(before, (_, new) => {
+      if new.step is :sent { is_within_limit(after, new) } else { new.board == new.signature.board }
     })
 
     kept_within_limit = tx.keeps_rule("a board sends only upward, within its limit", within_limit)
     proved require kept_within_limit
   }
+}
+
+inline fn State.all_new_questions(self, before: State, rule: fn(Str, Question) -> Bool) -> Bool {
+  @questions.all_changes(before.questions, (id, was, now) => {
+    question = now else return true
+    was is not none or rule(id, question)
+  })
 }
 
 // The signature has the caller's own id and name, a board that they sit on, and the present time.
@@ -125,10 +144,34 @@ fn is_carried_on(before: State, after: State, id: Str, question: Question) -> Bo
   })
 }
 
+// A new question has the sources that its step needs. Each was waiting, and now points on to it.
+fn is_descended(before: State, after: State, id: Str, question: Question) -> Bool {
+  takes_sources(question.step, question.sources.size) and question.sources.all(key => {
+    source = after.questions.get(key) else return false
+    before.questions.get(key)?.fate is some(:waiting) and source.successors().has(id)
+  })
+}
+
+fn takes_sources(step: Step, count: Int) -> Bool {
+  match step {
+    :asked => count == 0
+    :reworded | :divided | :sent => count == 1
+    :combined => count >= 2
+  }
+}
+
+// Nobody can restart a wait, or backdate one.
+fn has_longest_wait(state: State, question: Question) -> Bool {
+  if question.step is :asked { return question.first_asked == question.signature.at }
+  question.sources.any(id => state.questions.get(id)?.first_asked == question.first_asked)
+    and question.sources.all(id => {
+      state.questions.get(id) is some(source) and question.first_asked <= source.first_asked
+    })
+}
+
 fn is_within_limit(state: State, sent: Question) -> Bool {
   uplink = state.boards.get(sent.signature.board)?.uplink else return false
-  sent.step is :sent
-    and sent.board == uplink.parent
+  sent.board == uplink.parent
     and sent_in_week(state.questions, sent.signature.board, sent.signature.at)
       <= uplink.weekly_limit
 }

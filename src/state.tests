@@ -1,7 +1,7 @@
 // These tests break each rule in `State.rules` on purpose. The routes never do, so nothing else
 // would notice if a rule were weakened or removed.
 import ./board { Uplink }
-import ./question { Answer, Fate, Step }
+import ./question { Answer, Fate }
 
 // Returns the name of the rule that refuses this member's edit, if one does.
 fn broken_rule(before: State, member: Str, make_edit: fn(edit State)) -> Text? {
@@ -126,10 +126,88 @@ test "a question gives way only to others that wait" {
   expect broken_rule(creek(), "dee", state => set_fate(edit state, "why", fate)) == rule
 }
 
+// Creek, where Dee has also had "how" waiting for an hour.
+fn busy_creek() -> State {
+  var state = creek()
+  state.questions.put("how", Question { ..asked_by("dee"), first_asked: Moment.epoch() - 1h })
+  state.supports.put(("how", "dee"), :asked)
+  state
+}
+
+// Dee combines busy_creek's two questions as "both".
+fn combine_both(edit state: State) {
+  state.questions.put("both", Question {
+    ..asked_by("dee"),
+    step: :combined,
+    sources: ["why", "how"],
+    first_asked: Moment.epoch() - 1h,
+    supporters: 2,
+  })
+
+  for id in ["why", "how"] { set_fate(edit state, id, :became(["both"])) }
+}
+
+fn tamper(edit state: State, id: Str, make_edit: fn(edit Question)) {
+  expect state.questions.update(id, make_edit)
+}
+
+test "a question's sources all gave way to it" {
+  rule = "a question's sources all gave way to it"
+  expect broken_rule(busy_creek(), "dee", state => combine_both(edit state)) is none
+
+  // "how" has already become another, and "why" is still waiting.
+  var before = busy_creek()
+  take_step(edit before, "how", :reworded, "creek")
+  sources: List<Text> = each([], ["nothing"], ["new"], ["why"], ["how"])
+  orphan = Question { ..asked_by("ann"), step: :reworded, sources }
+  expect broken_rule(before, "ann", state => state.questions.put("new", orphan)) == rule
+
+  expect broken_rule(busy_creek(), "dee", state => {
+    combine_both(edit state)
+    set_fate(edit state, "how", :waiting)
+  }) == rule
+}
+
+test "a question has as many sources as its step takes" {
+  rule = "a question's sources all gave way to it"
+  step: Step = each(:asked, :combined)
+  expect broken_rule(creek(), "dee", state => take_step(edit state, "why", step, "creek")) == rule
+  expect broken_rule(busy_creek(), "dee", state => {
+    combine_both(edit state)
+    tamper(edit state, "both", both => { both.step = :reworded })
+  }) == rule
+}
+
+test "a wait runs from when the oldest source was asked" {
+  rule = "a wait runs from when the oldest source was asked"
+  expect broken_rule(busy_creek(), "dee", state => {
+    take_step(edit state, "how", :sent, "plains")
+    tamper(edit state, "how-next", sent => { sent.first_asked = Moment.epoch() })
+  }) == rule
+
+  first_asked = Moment.epoch() - each(0h, 2h)
+  expect broken_rule(busy_creek(), "dee", state => {
+    combine_both(edit state)
+    tamper(edit state, "both", both => { both.first_asked = first_asked })
+  }) == rule
+
+  backdated = Question { ..asked_by("ann"), first_asked: Moment.epoch() - 1ms }
+  expect broken_rule(creek(), "ann", state => state.questions.put("new", backdated)) == rule
+}
+
+test "a question is sent upward in the same words" {
+  rule = "a question is sent upward in the same words"
+  expect broken_rule(creek(), "dee", state => {
+    take_step(edit state, "why", :sent, "plains")
+    tamper(edit state, "why-next", sent => { sent.text = "Why not?" })
+  }) == rule
+}
+
 test "a board sends only upward, within its limit" {
   rule = "a board sends only upward, within its limit"
   expect broken_rule(creek(), "dee", state => take_step(edit state, "why", :sent, "plains")) is none
-  expect broken_rule(creek(), "dee", state => take_step(edit state, "why", :sent, "nation")) == rule
+  board = each("nation", "creek")
+  expect broken_rule(creek(), "dee", state => take_step(edit state, "why", :sent, board)) == rule
   expect broken_rule(creek(), "dee", state => take_step(edit state, "why", :reworded, "plains"))
     == rule
 
