@@ -42,6 +42,10 @@ pub State is saved_state.Stored {
     kept_by_office = tx.keeps_rule("only the office changes boards and seats", by_office)
     proved require kept_by_office
 
+    in_tiers = boards.all_changes(before.boards, (_, was, now) => is_in_place(before, was, now))
+    kept_in_tiers = tx.keeps_rule("a board stays one tier below its parent", in_tiers)
+    proved require kept_in_tiers
+
     truly_signed = questions.all_new_values(
       before.questions,
       question => question.signature,
@@ -108,6 +112,28 @@ pub State is saved_state.Stored {
 
     kept_within_limit = tx.keeps_rule("a board sends only upward, within its limit", within_limit)
     proved require kept_within_limit
+
+    stays_askers = supports.all_changes(before.supports, ((id, _), was, now) => {
+      is_just_asked = not before.questions.has(id) and questions.get(id)?.step is some(:asked)
+      was is not some(:asked) and (now is some(:asked)) == is_just_asked
+    })
+
+    has_asker = after.all_new_questions(before, (id, new) => {
+      new.step is not :asked or supports.get((id, new.signature.member)) is some(:asked)
+    })
+
+    kept_askers = tx.keeps_rule("a question stays its asker's", stays_askers and has_asker)
+    proved require kept_askers
+
+    by_neighbor = supports.all_changes(before.supports, ((id, grower), _, _) => {
+      question = questions.get(id) else return false
+      before.seats.has((question.board, grower))
+        and before.boards.get(question.board)?.tier is some(:local)
+    })
+
+    kept_by_neighbor =
+      tx.keeps_rule("only a local board's members ask and second there", by_neighbor)
+    proved require kept_by_neighbor
   }
 }
 
@@ -116,6 +142,20 @@ inline fn State.all_new_questions(self, before: State, rule: fn(Str, Question) -
     question = now else return true
     was is not none or rule(id, question)
   })
+}
+
+// Only the first board has no parent, and all that changes in a stored one is its limit.
+fn is_in_place(before: State, was: Board?, now: Board?) -> Bool {
+  board = now else return false
+  if was is some(earlier) {
+    return board.name == earlier.name
+      and board.tier == earlier.tier
+      and board.uplink?.parent == earlier.uplink?.parent
+  }
+
+  uplink = board.uplink else return before.boards.size() == 0
+  parent = before.boards.get(uplink.parent) else return false
+  (board.tier, parent.tier) is (:local, :regional) | (:regional, :national)
 }
 
 // The signature has the caller's own id and name, a board that they sit on, and the present time.

@@ -59,9 +59,38 @@ fn creek() -> State {
   state
 }
 
+test "a board stays one tier below its parent" {
+  rule = "a board stays one tier below its parent"
+  var before = creek()
+  uplink = Uplink { parent: "plains", weekly_limit: 9 }
+  plains = Board { name: "Plains", tier: :regional, uplink: Uplink { ..uplink, parent: "nation" } }
+  before.boards.put("plains", plains)
+  local = Board { name: "Creek", tier: :local, uplink }
+  for id in ["creek", "ridge"] {
+    expect broken_rule(before, "office", state => state.boards.put(id, local)) is none
+  }
+
+  (id, board) = each(
+    ("creek", Board { ..local, name: "Brook" }),
+    ("creek", Board { ..local, tier: :regional }),
+    ("creek", Board { ..local, uplink: plains.uplink }),
+    ("ridge", Board { ..local, tier: :regional }),
+    ("ridge", Board { ..local, uplink: Uplink { ..uplink, parent: "nowhere" } }),
+    ("rival", Board { name: "Rival", tier: :national, uplink: none }),
+  )
+  expect broken_rule(before, "office", state => state.boards.put(id, board)) == rule
+  expect broken_rule(before, "office", state => state.boards.remove("creek")) == rule
+}
+
+// Stores the question as "new", with the row that makes it its asker's.
+fn ask(edit state: State, question: Question) {
+  state.questions.put("new", question)
+  state.supports.put(("new", question.signature.member), :asked)
+}
+
 test "a question is signed by the member who wrote it" {
   rule = "a question is signed by the member who wrote it"
-  expect broken_rule(creek(), "ann", state => state.questions.put("new", asked_by("ann"))) is none
+  expect broken_rule(creek(), "ann", state => ask(edit state, asked_by("ann"))) is none
   expect broken_rule(creek(), "dee", state => state.questions.put("new", asked_by("ann"))) == rule
   expect broken_rule(creek(), "eve", state => state.questions.put("new", asked_by("eve"))) == rule
 
@@ -215,4 +244,32 @@ test "a board sends only upward, within its limit" {
   spent.questions.put("how", asked_by("ann"))
   take_step(edit spent, "how", :sent, "plains")
   expect broken_rule(spent, "dee", state => take_step(edit state, "why", :sent, "plains")) == rule
+}
+
+test "a question stays its asker's" {
+  rule = "a question stays its asker's"
+  expect broken_rule(creek(), "ann", state => state.supports.remove(("why", "ann"))) == rule
+  expect broken_rule(creek(), "ann", state => state.supports.put(("why", "ann"), :seconded)) == rule
+  expect broken_rule(creek(), "dee", state => state.supports.put(("why", "dee"), :asked)) == rule
+  expect broken_rule(creek(), "ann", state => state.questions.put("new", asked_by("ann"))) == rule
+  expect broken_rule(creek(), "dee", state => {
+    take_step(edit state, "why", :reworded, "creek")
+    state.supports.put(("why-next", "dee"), :asked)
+  }) == rule
+}
+
+test "only a local board's members ask and second there" {
+  rule = "only a local board's members ask and second there"
+  var before = creek()
+  uplink = Uplink { parent: "nation", weekly_limit: 1 }
+  before.boards.put("plains", Board { name: "Plains", tier: :regional, uplink })
+  before.seats.put(("plains", "rae"), Seat { name: "rae", role: :delegate })
+  take_step(edit before, "why", :sent, "plains")
+
+  (id, member) = each(("nothing", "dee"), ("why", "rae"), ("why-next", "rae"), ("why-next", "dee"))
+  expect broken_rule(before, member, state => state.supports.put((id, member), :seconded)) == rule
+
+  signature = Signature { ..signed_by("rae"), board: "plains" }
+  regional = Question { ..asked_by("rae"), board: "plains", signature }
+  expect broken_rule(before, "rae", state => ask(edit state, regional)) == rule
 }
