@@ -4,8 +4,8 @@ import random
 import server/saved_state
 import ./asking
 import ./board { Board, Seat, Tier, Uplink }
+import ./inbox { inbox_size, rank_in_inbox }
 import ./progress { Status, parts_of }
-import ./question { inbox_size, rank_in_inbox }
 
 // Boards 0 and 1 are local, 2 is regional and 3 is national.
 const national = 3
@@ -162,9 +162,9 @@ fn expect_same(questions: question.Questions, model: Model) {
   }
 
   for board in 0..=national {
-    inbox = model.entries.filter(entry => entry.board == board and entry.is_waiting())
-    expect inbox_size(questions, "{board}") == inbox.size
-    for ahead, entry in inbox.sorted_by(waiting => -model.score_in_hours(waiting)) {
+    left = model.entries.filter(entry => entry.board == board and entry.is_waiting())
+    expect inbox_size(questions, "{board}") == left.size
+    for ahead, entry in left.sorted_by(waiting => -model.score_in_hours(waiting)) {
       expect rank_in_inbox(questions, entry.id, stored(questions, entry.id)) == ahead + 1
     }
   }

@@ -39,11 +39,12 @@ pub fn Question.successors(self) -> List<QuestionId> {
   if @fate is :became(ids) { ids } else { [] }
 }
 
-type InboxKey = (BoardId, Int, QuestionId)
+// Questions with the same key go in the order of their ids, which rise with time. So a tie goes to
+// the one that entered the inbox first.
+pub type InboxKey = (BoardId, Int)
 
-// Ids rise with time, so a tie goes to the question that entered the inbox first.
-fn inbox_key(id: Str, question: Question) -> InboxKey {
-  (question.board, rank_key(question.supporters, question.first_asked), id)
+pub fn inbox_key(question: Question) -> InboxKey {
+  (question.board, rank_key(question.supporters, question.first_asked))
 }
 
 pub data QuestionIndexes {
@@ -55,8 +56,8 @@ pub data QuestionIndexes {
 }
 
 pub QuestionIndexes is store.Indexes<QuestionId, Question> {
-  fn add_keys(edit self, id: QuestionId, question: Question) {
-    if question.fate is :waiting { @inbox.add(inbox_key(id, question)) }
+  fn add_keys(edit self, _id: QuestionId, question: Question) {
+    if question.fate is :waiting { @inbox.add(inbox_key(question)) }
 
     week = week_of(question.signature.at)
     if question.step is :asked {
@@ -75,15 +76,6 @@ pub type Questions = store.Table<QuestionId, Question, store.InMemory, QuestionI
 // Looks up an id that came from the store, and not from a client.
 pub fn stored(questions: Questions, id: Str) -> Question {
   questions.get(id) else panic("no question is ever removed")
-}
-
-// A question's place in its board's inbox, where 1 is the top.
-pub fn rank_in_inbox(questions: Questions, id: Str, question: Question) -> Int {
-  questions.all_by(it => it.inbox).under(question.board).through(inbox_key(id, question)).count()
-}
-
-pub fn inbox_size(questions: Questions, board: Str) -> Int {
-  questions.all_by(it => it.inbox).under(board).count()
 }
 
 // How many questions a board has sent upward in the week of `moment`.

@@ -3,7 +3,7 @@
 
 const day_ms = 86_400_000
 
-spec fn score_ms(supporters: Int, since: Moment, now: Moment) -> Int {
+pub spec fn score_ms(supporters: Int, since: Moment, now: Moment) -> Int {
   supporters * 24 * 60 * 60 * 1000 + (now.ms() - since.ms())
 }
 

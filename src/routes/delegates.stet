@@ -4,6 +4,7 @@ import server/http { Created, Reply, Request, Response, SignedIn }
 import server/verbs { Verbs }
 import ../access
 import ../delegating { PartTexts, ToCombine }
+import ../inbox { inbox_of }
 import ../question { AnswerText, QuestionText, sent_in_week }
 import ../state { database }
 import ./paging { Wanted }
@@ -34,7 +35,7 @@ fn list_inbox(caller: SignedIn<Text>, request: Request, id: Str, wanted: Wanted)
   now = Clock.now()
   database.read(request, state => {
     access.permit_reading_board(state, caller, id)
-    rows = state.questions.all_by(it => it.inbox).under(id)
+    rows = inbox_of(state.questions, id)
     page = rows.page(wanted.from, wanted.limit, (key, _) => QuestionView(state, key))
     Inbox {
       weekly_limit: state.board(id).uplink?.weekly_limit,

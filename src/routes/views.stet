@@ -3,9 +3,8 @@
 import json { Json }
 import server/http { Created, Reply, Response }
 import ../board { BoardId, Tier }
-import ../question {
-  Answer, Question, QuestionId, Signature, Step, inbox_size, rank_in_inbox, stored,
-}
+import ../inbox { inbox_size, rank_in_inbox }
+import ../question { Answer, Question, QuestionId, Signature, Step, stored }
 import ../state { State }
 
 pub data SignatureView { name: Text, board: BoardId, at: Moment }
@@ -48,6 +47,19 @@ pub data QuestionView is Json {
 }
 
 pub fn QuestionView.new(state: State, id: Str) -> QuestionView {
+  // A question shows its position for just as long as it waits, and then its answer or successors.
+  claim state.questions.row(id) is some(row)
+    and result.supporters == row.supporters
+    and match row.fate {
+      :waiting => result.answer is none
+        and result.position is some(position)
+        and position.board == row.board
+        and position.rank == rank_in_inbox(state.questions, id, row)
+        and position.out_of == inbox_size(state.questions, row.board)
+      :became(ids) => result.answer is none and result.position is none and result.became == ids
+      :answered(given) => result.position is none and result.answer?.text == given.text
+    }
+
   question = stored(state.questions, id)
   QuestionView {
     id,
