@@ -1,15 +1,64 @@
 // Follows the links between questions, which branch where one is divided and meet where several are
 // combined.
-import ./question { QuestionId, Questions, stored }
+part proofs/growth, proofs/paths
+
+import ./question { Question, QuestionId, Questions, stored }
 
 pub type Direction = to_sources | to_successors
 
-spec fn is_linked(questions: Questions, id: Str, next: Str, direction: Direction) -> Bool {
+pub spec fn is_linked(questions: Questions, id: Str, next: Str, direction: Direction) -> Bool {
   question = questions.row(id) else return false
   match direction {
     :to_sources => question.sources.has(next)
     :to_successors => question.fate is :became(successors) and successors.has(next)
   }
+}
+
+pub spec fn links_go_both_ways(questions: Questions) -> Bool {
+  every id: Text {
+    every next: Text {
+      is_linked(questions, id, next, :to_successors) == is_linked(questions, next, id, :to_sources)
+    }
+  }
+}
+
+// Every question has a part: one that it has become, or itself, which is waiting or answered.
+pub spec fn lines_all_end(questions: Questions) -> Bool {
+  every id: Text {
+    if questions.row(id) is not none {
+      any end: Text {
+        leads_to(questions, id, end, :to_successors) and is_end(questions, end)
+      }
+    }
+  }
+}
+
+pub spec fn is_end(questions: Questions, id: Str) -> Bool {
+  questions.row(id)?.fate is some(:waiting | :answered(_))
+}
+
+spec data Steps { count: Int }
+
+// A path of links, which may be empty, leads from one question to the other.
+pub spec fn leads_to(questions: Questions, start: Str, end: Str, direction: Direction) -> Bool {
+  opaque
+  any steps: Steps { leads_within(questions, start, end, direction, steps.count) }
+}
+
+spec fn leads_within(
+  questions: Questions,
+  start: Str,
+  end: Str,
+  direction: Direction,
+  steps: Int,
+) -> Bool {
+  decreases max(steps, 0)
+
+  start == end
+    or (steps > 0 and any next: Text {
+      is_linked(questions, start, next, direction)
+        and leads_within(questions, next, end, direction, steps - 1)
+    })
 }
 
 // No link leads out of `ids`, except from those that are `pending`.
@@ -62,9 +111,22 @@ pub fn reach(questions: Questions, starts: [QuestionId], direction: Direction) -
   claim starts.all(id => result.has(id))
   claim is_closed(questions, result, [], direction)
   claim are_reachable(questions, result, starts, direction)
+  claim every id: Text {
+    result.has(id) == any start in starts { leads_to(questions, start, id, direction) }
+  }
 
   var found = Set.of(starts), pending = copy starts
+  prove every start in starts { leads_to(questions, start, start, direction) } by {
+    empty_path(questions, start, direction)
+  }
+
   while pending.pop() is some(id) {
+    invariant every key: Text {
+      if found.has(key) {
+        any start in starts { leads_to(questions, start, key, direction) }
+      }
+    }
+
     invariant starts.all(key => found.has(key)) and pending.all(key => found.has(key))
     invariant is_closed(questions, found, pending, direction)
 
@@ -74,8 +136,28 @@ pub fn reach(questions: Questions, starts: [QuestionId], direction: Direction) -
       invariant is_closed(questions, found, pending + [id], direction)
       invariant are_reachable(questions, found, starts, direction)
 
+      invariant every key: Text {
+        if found.has(key) {
+          any start in starts { leads_to(questions, start, key, direction) }
+        }
+      }
+
+      prove every start in starts {
+        if leads_to(questions, start, id, direction) { leads_to(questions, start, next, direction) }
+      } by {
+        add_last_link(questions, start, id, next, direction)
+      }
+
       if found.add(next) { pending.push(next) }
     }
+  }
+
+  prove every start in starts {
+    every id: Text {
+      if leads_to(questions, start, id, direction) { found.has(id) }
+    }
+  } by {
+    path_stays_inside(questions, found, start, id, direction)
   }
 
   found

@@ -1,6 +1,6 @@
 // How far a question is from being answered. This is worked out from its parts each time and never
 // stored, so it can't fall out of step with them.
-import ./lineage { reach }
+import ./lineage { is_end, leads_to, lines_all_end, reach }
 import ./question { QuestionId, Questions, stored }
 
 pub type Status = unanswered | partly_answered | answered
@@ -14,6 +14,14 @@ spec fn is_waiting(questions: Questions, id: Str) -> Bool {
 
 spec fn has_answer(questions: Questions, id: Str) -> Bool {
   questions.row(id)?.fate is some(:answered(_))
+}
+
+pub spec fn is_fully_answered(questions: Questions, id: Str) -> Bool {
+  every part: Text {
+    if leads_to(questions, id, part, :to_successors) and is_end(questions, part) {
+      has_answer(questions, part)
+    }
+  }
 }
 
 pub fn parts_of(questions: Questions, id: Str) -> Parts {
@@ -31,6 +39,13 @@ pub fn parts_of(questions: Questions, id: Str) -> Parts {
     == ((any part in line { has_answer(questions, part) })
       and not any part in line { is_waiting(questions, part) })
 
+  claim result.waiting.is_empty() == is_fully_answered(questions, id)
+
+  // No question is left with nothing to show for it.
+  claim if lines_all_end(questions) and questions.row(id) is not none {
+    result.answered.size + result.waiting.size > 0
+  }
+
   var parts = Parts {}
   for descendant in reach(questions, [id], :to_successors) {
     match stored(questions, descendant).fate {
@@ -38,6 +53,10 @@ pub fn parts_of(questions: Questions, id: Str) -> Parts {
       :answered(_) => parts.answered.push(descendant)
       :became(_) => {}
     }
+  }
+
+  prove if parts.waiting.first() is some(part) {
+    leads_to(questions, id, part, :to_successors) and is_waiting(questions, part)
   }
 
   parts

@@ -3,6 +3,7 @@
 import server/saved_state { Tx }
 import server/store
 import ./board { Board, BoardId, MemberId, Seat, office_role }
+import ./lineage { lines_all_end, links_go_both_ways, only_grows }
 import ./question { Question, Questions, Signature, Step, sent_in_week }
 import ./support { Supports }
 
@@ -25,6 +26,13 @@ pub State is store.Tables
 pub fn State.board(self, id: Str) -> Board {
   @boards.get(id) else panic("no board is ever removed")
 }
+
+// What's true of all the rows together, in every state that the server can reach.
+pub spec fn State.is_valid(self) -> Bool {
+  links_go_both_ways(@questions) and lines_all_end(@questions)
+}
+
+pub proof fn new_state_is_valid() { claim State {}.is_valid() }
 
 pub const database = saved_state.Database<State>.new()
 
@@ -134,6 +142,17 @@ pub State is saved_state.Stored {
     kept_by_neighbor =
       tx.keeps_rule("only a local board's members ask and second there", by_neighbor)
     proved require kept_by_neighbor
+
+    // Every change keeps the whole state valid. These lines are only proved, and never run.
+    if not tx.skips_proof {
+      proved require only_grows(before.questions, questions)
+      prove if before.is_valid() { after.is_valid() } by {
+        lineage.growth_keeps_links(before.questions, questions)
+        lineage.growth_keeps_ends(before.questions, questions)
+      }
+
+      proved require if before.is_valid() { after.is_valid() }
+    }
   }
 }
 

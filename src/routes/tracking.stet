@@ -5,7 +5,7 @@ import server/http { Request, SignedIn }
 import server/verbs { Verbs }
 import ../access
 import ../lineage { reach }
-import ../progress { Status, parts_of }
+import ../progress { Status, is_fully_answered, parts_of }
 import ../question { QuestionId, stored }
 import ../state { State, database }
 import ../wording { Change }
@@ -45,6 +45,17 @@ data Report is Json {
 const first_parts = Wanted { limit: 5 }
 
 fn Report.new(state: State, id: Str, wanted: Wanted) -> Report {
+  // A report says `answered` just when every part has an answer.
+  claim if state.is_valid() {
+    (result.status is :answered) == is_fully_answered(state.questions, id)
+  }
+
+  claim if state.is_valid() {
+    (result.parts_waiting == 0) == is_fully_answered(state.questions, id)
+  }
+
+  claim if state.is_valid() { result.parts_answered + result.parts_waiting > 0 }
+
   parts = parts_of(state.questions, id)
   Report {
     question: QuestionView(state, id),

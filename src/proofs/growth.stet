@@ -1,0 +1,69 @@
+// What one change may do to the links, and why they stay whole through any number of changes.
+part of lineage
+
+// This is what the rules on ancestry in `State.rules` add up to.
+pub spec fn only_grows(before: Questions, after: Questions) -> Bool {
+  every id: Text {
+    match (before.row(id), after.row(id)) {
+      (some(was), some(now)) => now.sources == was.sources
+        and (now.fate == was.fate or (was.fate is :waiting and gives_way(before, after, id, now)))
+      (none, some(now)) => now.fate is :waiting and every source in now.sources {
+        is_linked(after, source, id, :to_successors) and before.row(source)?.fate is some(:waiting)
+      }
+      (was, none) => was is none
+    }
+  }
+}
+
+spec fn gives_way(before: Questions, after: Questions, id: Str, question: Question) -> Bool {
+  :became(successors) = question.fate else return true
+  successors.size > 0 and every next in successors {
+    before.row(next) is none and is_linked(after, next, id, :to_sources)
+  }
+}
+
+pub proof fn growth_keeps_links(before: Questions, after: Questions) {
+  require only_grows(before, after), links_go_both_ways(before)
+  claim links_go_both_ways(after)
+
+  prove every id: Text {
+    every next: Text {
+      if is_linked(after, id, next, :to_successors) { is_linked(after, next, id, :to_sources) }
+    }
+  } by {
+    prove is_linked(before, id, next, :to_successors) == is_linked(before, next, id, :to_sources)
+  }
+
+  prove every id: Text {
+    every next: Text {
+      if is_linked(after, next, id, :to_sources) { is_linked(after, id, next, :to_successors) }
+    }
+  } by {
+    prove is_linked(before, id, next, :to_successors) == is_linked(before, next, id, :to_sources)
+  }
+}
+
+pub proof fn growth_keeps_ends(before: Questions, after: Questions) {
+  require only_grows(before, after), lines_all_end(before)
+  claim lines_all_end(after)
+
+  prove every id: Text {
+    every end: Text {
+      if leads_to(before, id, end, :to_successors) and is_end(before, end) {
+        any part: Text {
+          leads_to(after, id, part, :to_successors) and is_end(after, part)
+        }
+      }
+    }
+  } by {
+    path_is_kept(before, after, id, end, :to_successors)
+    if after.row(end)?.fate is some(:became(successors)) {
+      add_last_link(after, id, end, successors[0], :to_successors)
+      prove is_end(after, successors[0])
+    }
+  }
+
+  prove every id: Text { leads_to(after, id, id, :to_successors) } by {
+    empty_path(after, id, :to_successors)
+  }
+}
