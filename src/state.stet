@@ -5,7 +5,7 @@ import server/store
 import ./board { Board, BoardId, MemberId, Seat, office_role }
 import ./lineage { lines_all_end, links_go_both_ways, only_grows }
 import ./question { Question, Questions, Signature, Step, sent_in_week }
-import ./support { Supports }
+import ./support { Supports, counts_are_right, only_makes_questions }
 
 pub data SeatIndexes { member: store.Index<MemberId> }
 
@@ -29,7 +29,9 @@ pub fn State.board(self, id: Str) -> Board {
 
 // What's true of all the rows together, in every state that the server can reach.
 pub spec fn State.is_valid(self) -> Bool {
-  links_go_both_ways(@questions) and lines_all_end(@questions)
+  links_go_both_ways(@questions)
+    and lines_all_end(@questions)
+    and counts_are_right(@questions, @supports)
 }
 
 pub proof fn new_state_is_valid() { claim State {}.is_valid() }
@@ -146,9 +148,17 @@ pub State is saved_state.Stored {
     // Every change keeps the whole state valid. These lines are only proved, and never run.
     if not tx.skips_proof {
       proved require only_grows(before.questions, questions)
+      spec only_makes =
+        only_makes_questions(before.questions, before.supports, questions, supports, tx.user_id)
+      proved require if before.is_valid() { only_makes or counts_are_right(questions, supports) }
       prove if before.is_valid() { after.is_valid() } by {
         lineage.growth_keeps_links(before.questions, questions)
         lineage.growth_keeps_ends(before.questions, questions)
+        if only_makes {
+          support.making_keeps_counts(
+            before.questions, before.supports, questions, supports, tx.user_id,
+          )
+        }
       }
 
       proved require if before.is_valid() { after.is_valid() }

@@ -67,3 +67,43 @@ pub proof fn growth_keeps_ends(before: Questions, after: Questions) {
     empty_path(after, id, :to_successors)
   }
 }
+
+// A question's ancestry is all stored, and never changes.
+pub proof fn growth_keeps_ancestry(before: Questions, after: Questions, id: Str, origin: Str) {
+  require only_grows(before, after), links_go_both_ways(before), before.row(id) is not none
+  claim leads_to(after, id, origin, :to_sources) == leads_to(before, id, origin, :to_sources)
+  claim if leads_to(after, id, origin, :to_sources) { before.row(origin) is not none }
+
+  if leads_to(before, id, origin, :to_sources) {
+    path_is_kept(before, after, id, origin, :to_sources)
+  }
+
+  prove every steps: Steps {
+    if leads_within(after, id, origin, :to_sources, steps.count) {
+      leads_to(before, id, origin, :to_sources) and before.row(origin) is not none
+    }
+  } by {
+    was_within(before, after, id, origin, steps.count)
+  }
+}
+
+proof fn was_within(before: Questions, after: Questions, id: Str, origin: Str, steps: Int) {
+  require only_grows(before, after), links_go_both_ways(before), before.row(id) is not none
+  require leads_within(after, id, origin, :to_sources, steps)
+  decreases max(steps, 0)
+  claim leads_to(before, id, origin, :to_sources) and before.row(origin) is not none
+
+  empty_path(before, id, :to_sources)
+  if id != origin {
+    prove every next: Text {
+      if is_linked(after, id, next, :to_sources)
+          and leads_within(after, next, origin, :to_sources, steps - 1) {
+        leads_to(before, id, origin, :to_sources) and before.row(origin) is not none
+      }
+    } by {
+      prove is_linked(before, id, next, :to_sources) and is_linked(before, next, id, :to_successors)
+      was_within(before, after, next, origin, steps - 1)
+      add_first_link(before, id, next, origin, :to_sources)
+    }
+  }
+}

@@ -206,3 +206,65 @@ proof fn kept_within(
     }
   }
 }
+
+pub proof fn paths_go_both_ways(questions: Questions) {
+  require links_go_both_ways(questions)
+  claim every early: Text {
+    every late: Text {
+      leads_to(questions, early, late, :to_successors)
+        == leads_to(questions, late, early, :to_sources)
+    }
+  } by {
+    reverse_path(questions, early, late)
+  }
+}
+
+proof fn reverse_path(questions: Questions, early: Str, late: Str) {
+  require links_go_both_ways(questions)
+  claim leads_to(questions, early, late, :to_successors)
+    == leads_to(questions, late, early, :to_sources)
+
+  prove every steps: Steps {
+    if leads_within(questions, early, late, :to_successors, steps.count) {
+      leads_to(questions, late, early, :to_sources)
+    }
+  } by {
+    reverse_within(questions, early, late, :to_successors, :to_sources, steps.count)
+  }
+
+  prove every steps: Steps {
+    if leads_within(questions, late, early, :to_sources, steps.count) {
+      leads_to(questions, early, late, :to_successors)
+    }
+  } by {
+    reverse_within(questions, late, early, :to_sources, :to_successors, steps.count)
+  }
+}
+
+proof fn reverse_within(
+  questions: Questions,
+  start: Str,
+  end: Str,
+  forth: Direction,
+  back: Direction,
+  steps: Int,
+) {
+  require links_go_both_ways(questions),
+    forth != back,
+    leads_within(questions, start, end, forth, steps)
+  decreases max(steps, 0)
+  claim leads_to(questions, end, start, back)
+
+  empty_path(questions, start, back)
+  if start != end {
+    prove every next: Text {
+      if is_linked(questions, start, next, forth)
+          and leads_within(questions, next, end, forth, steps - 1) {
+        leads_to(questions, end, start, back)
+      }
+    } by {
+      reverse_within(questions, next, end, forth, back, steps - 1)
+      add_last_link(questions, end, next, start, back)
+    }
+  }
+}
