@@ -89,8 +89,7 @@ fn empty_boards() -> State {
   state
 }
 
-fn act_as_grower(edit state: State, edit model: Model, edit rng: random.Rng) {
-  grower = rng.below(growers)
+fn act_as_grower(edit state: State, edit model: Model, edit rng: random.Rng, grower: Int) {
   var tx = model.tx("{grower}")
   if model.entries.is_empty() or rng.below(4) == 0 {
     board = rng.below(2)
@@ -153,6 +152,12 @@ fn act_as_delegate(edit state: State, edit model: Model, edit rng: random.Rng) {
   }
 }
 
+// The rules on counts aren't proved to let every fair change through.
+fn expect_allowed(before: State, after: State, take tx: Tx) {
+  saved_state.run_rules(before, after, edit tx)
+  expect tx.broken_rule is none
+}
+
 fn expect_same(questions: question.Questions, model: Model) {
   for at, entry in model.entries {
     expect stored(questions, entry.id).supporters == model.supporters(entry)
@@ -176,10 +181,14 @@ test "supporters, statuses, positions and limits agree with the model" (seed: u3
   for _ in 0..12 {
     for _ in 0..10 {
       model.hour += 6 * (1 + rng.below(2))  // Coarse steps make ties in the ranking common.
+      before = copy state
       if rng.below(5) < 3 {
-        act_as_grower(edit state, edit model, edit rng)
+        grower = rng.below(growers)
+        act_as_grower(edit state, edit model, edit rng, grower)
+        expect_allowed(before, state, model.tx("{grower}"))
       } else {
         act_as_delegate(edit state, edit model, edit rng)
+        expect_allowed(before, state, model.tx("dee"))
       }
     }
 

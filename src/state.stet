@@ -5,7 +5,7 @@ import server/store
 import ./board { Board, BoardId, MemberId, Seat, office_role }
 import ./lineage { lines_all_end, links_go_both_ways, only_grows }
 import ./question { Question, Questions, Signature, Step, sent_in_week }
-import ./support { Supports, counts_are_right, only_makes_questions }
+import ./support { Supports, backed_by, counts_are_right, only_makes_questions }
 
 pub data SeatIndexes { member: store.Index<MemberId> }
 
@@ -145,6 +145,15 @@ pub State is saved_state.Stored {
       tx.keeps_rule("only a local board's members ask and second there", by_neighbor)
     proved require kept_by_neighbor
 
+    // `is_valid` has the exact counts. Recounting would be slow, so these check how counts move.
+    // They follow links, which the rules above have to vouch for first.
+    if tx.broken_rule is none {
+      follows = counts_follow(before, after, tx.user_id)
+      tx.guard_rule("a count moves only with the caller's support", follows)
+      fits = after.all_new_questions(before, (id, new) => has_possible_count(after, id, new))
+      tx.guard_rule("a new question's count fits its sources'", fits)
+    }
+
     // Every change keeps the whole state valid. These lines are only proved, and never run.
     if not tx.skips_proof {
       proved require only_grows(before.questions, questions)
@@ -243,4 +252,36 @@ fn is_within_limit(state: State, sent: Question) -> Bool {
   sent.board == uplink.parent
     and sent_in_week(state.questions, sent.signature.board, sent.signature.at)
       <= uplink.weekly_limit
+}
+
+// A stored question gains 1 just if this member's support now reaches it and didn't before, and
+// loses 1 just in the opposite case. No other member's support can have changed.
+fn counts_follow(before: State, after: State, member: Str) -> Bool {
+  var had = Set<Text>(), has = Set<Text>()
+  if not after.supports.all_changes(before.supports, (_, _, now) => now is some(:asked)) {
+    had = backed_by(before.questions, before.supports, member)
+    has = backed_by(after.questions, after.supports, member)
+  }
+
+  must_move = had.difference(has).union(has.difference(had))
+  must_move.all(id => has_moved_by(before, after, id, Int(has.has(id)) - Int(had.has(id))))
+    and after.questions.all_changes(before.questions, (id, was, now) => {
+      was is none or must_move.has(id) or now?.supporters == was?.supporters
+    })
+}
+
+fn has_moved_by(before: State, after: State, id: Str, change: Int) -> Bool {
+  was = before.questions.get(id) else return true
+  after.questions.get(id)?.supporters == was.supporters + change
+}
+
+// A question has no fewer supporters than any source, and no more than all of them and its own.
+// That leaves one count, unless it's combined.
+fn has_possible_count(state: State, id: Str, question: Question) -> Bool {
+  var counts: List<Int> = [state.supports.count_under(id)]
+  for key in question.sources {
+    counts.push(state.questions.get(key)?.supporters else return false)
+  }
+
+  counts.all(count => count <= question.supporters) and question.supporters <= counts.sum()
 }

@@ -98,15 +98,25 @@ test "a question is signed by the member who wrote it" {
   expect broken_rule(creek(), "ann", state => state.questions.put("new", forged)) == rule
 }
 
+// Dee seconds Ann's question.
+fn second(edit state: State) {
+  state.supports.put(("why", "dee"), :seconded)
+  set_count(edit state, "why", 2)
+}
+
 test "only a grower gives or withdraws their support" {
   rule = "only a grower gives or withdraws their support"
-  expect broken_rule(creek(), "dee", state => state.supports.put(("why", "dee"), :seconded)) is none
+  expect broken_rule(creek(), "dee", state => second(edit state)) is none
   expect broken_rule(creek(), "ann", state => state.supports.put(("why", "dee"), :seconded)) == rule
   expect broken_rule(creek(), "dee", state => state.supports.remove(("why", "ann"))) == rule
 }
 
 fn set_fate(edit state: State, id: Str, fate: Fate) {
   expect state.questions.update(id, question => { question.fate = fate })
+}
+
+fn set_count(edit state: State, id: Str, count: Size) {
+  expect state.questions.update(id, question => { question.supporters = count })
 }
 
 fn answered(text: Str) -> Fate { :answered(Answer { text, signature: signed_by("dee") }) }
@@ -272,4 +282,53 @@ test "only a local board's members ask and second there" {
   signature = Signature { ..signed_by("rae"), board: "plains" }
   regional = Question { ..asked_by("rae"), board: "plains", signature }
   expect broken_rule(before, "rae", state => ask(edit state, regional)) == rule
+}
+
+test "a count moves only with the caller's support" {
+  rule = "a count moves only with the caller's support"
+  count: Size = each(0, 2, 900)
+  expect broken_rule(creek(), "ann", state => set_count(edit state, "why", count)) == rule
+  expect broken_rule(creek(), "dee", state => {
+    second(edit state)
+    set_count(edit state, "why", count + 1)
+  }) == rule
+
+  var seconded = creek()
+  second(edit seconded)
+  expect broken_rule(seconded, "dee", state => state.supports.remove(("why", "dee"))) == rule
+}
+
+test "a second counts toward what came from a question, unless the grower already did" {
+  rule = "a count moves only with the caller's support"
+  var reworded = creek()
+  take_step(edit reworded, "why", :reworded, "creek")
+  expect broken_rule(reworded, "dee", state => second(edit state)) == rule
+  expect broken_rule(reworded, "dee", state => {
+    second(edit state)
+    set_count(edit state, "why-next", 2)
+  }) is none
+
+  var combined = busy_creek()
+  combine_both(edit combined)
+  expect broken_rule(combined, "dee", state => second(edit state)) is none
+  expect broken_rule(combined, "dee", state => {
+    second(edit state)
+    set_count(edit state, "both", 3)
+  }) == rule
+}
+
+test "a new question's count fits its sources'" {
+  rule = "a new question's count fits its sources'"
+  supporters: Size = each(0, 2, 900)
+  inflated = Question { ..asked_by("ann"), supporters }
+  expect broken_rule(creek(), "ann", state => ask(edit state, inflated)) == rule
+  expect broken_rule(creek(), "dee", state => {
+    take_step(edit state, "why", :sent, "plains")
+    set_count(edit state, "why-next", supporters)
+  }) == rule
+
+  expect broken_rule(busy_creek(), "dee", state => {
+    combine_both(edit state)
+    set_count(edit state, "both", each(0, 3))
+  }) == rule
 }

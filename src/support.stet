@@ -176,7 +176,7 @@ fn not_supported(
 }
 
 // Every question that the grower's support reaches.
-fn backed_by(questions: Questions, supports: Supports, grower: Str) -> Set<QuestionId> {
+pub fn backed_by(questions: Questions, supports: Supports, grower: Str) -> Set<QuestionId> {
   claim if links_go_both_ways(questions) {
     every id: Text { result.has(id) == backs(questions, supports, grower, id) }
   }
