@@ -80,5 +80,14 @@ pub fn stored(questions: Questions, id: Str) -> Question {
 
 // How many questions a board has sent upward in the week of `moment`.
 pub fn sent_in_week(questions: Questions, board: Str, moment: Moment) -> Int {
+  // The rule on limits counts by this too, so it wouldn't notice if the index missed a question.
+  spec sent = questions.contents().filter((_, question) => {
+    question.step is :sent
+      and question.signature.board == board
+      and week_of(question.signature.at) == week_of(moment)
+  })
+
+  claim result == min(sent.size(), 1 << 50)  // The store counts no higher.
+
   questions.count_by(it => it.sent_in_week, (board, week_of(moment)))
 }
