@@ -5,7 +5,7 @@ import server/store
 import ./board { Board, BoardId, MemberId, Seat, office_role }
 import ./lineage { lines_all_end, links_go_both_ways, only_grows }
 import ./question { Question, Questions, Signature, Step, sent_in_week }
-import ./support { Supports, backed_by, counts_are_right, only_makes_questions }
+import ./support { Supports, askers_are_kept, backed_by, counts_are_right, only_makes_questions }
 
 pub data SeatIndexes { member: store.Index<MemberId> }
 
@@ -31,6 +31,7 @@ pub fn State.board(self, id: Str) -> Board {
 pub spec fn State.is_valid(self) -> Bool {
   links_go_both_ways(@questions)
     and lines_all_end(@questions)
+    and askers_are_kept(@questions, @supports)
     and counts_are_right(@questions, @supports)
 }
 
@@ -157,6 +158,7 @@ pub State is saved_state.Stored {
     // Every change keeps the whole state valid. These lines are only proved, and never run.
     if not tx.skips_proof {
       proved require only_grows(before.questions, questions)
+      proved require if before.is_valid() { askers_are_kept(questions, supports) }
       spec only_makes =
         only_makes_questions(before.questions, before.supports, questions, supports, tx.user_id)
       proved require if before.is_valid() { only_makes or counts_are_right(questions, supports) }

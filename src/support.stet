@@ -23,6 +23,34 @@ pub SupportIndexes is store.Indexes<(QuestionId, MemberId), Support> {
 // A row is under the very question that the grower asked or seconded.
 pub type Supports = store.Table<(QuestionId, MemberId), Support, store.InMemory, SupportIndexes>
 
+pub spec fn askers_are_kept(questions: Questions, supports: Supports) -> Bool {
+  every id: Text {
+    if questions.row(id) is some(question) and question.step is :asked {
+      supports.row((id, question.signature.member)) is some(:asked)
+    }
+  }
+}
+
+pub type SupportWalk =
+  store.Iter<(QuestionId, MemberId), Support, store.InMemory, store.ByIndex<(QuestionId, MemberId)>>
+
+// The rows of the questions that a member has asked, newest first.
+pub fn asked_by(supports: Supports, member: Str) -> SupportWalk {
+  supports.all_with_key(it => it.asker, member).reversed()
+}
+
+pub proof fn own_list_is_whole(
+  questions: Questions,
+  supports: Supports,
+  id: Text,
+  question: Question,
+) {
+  require askers_are_kept(questions, supports),
+    questions.row(id) == question,
+    question.step is :asked
+  claim asked_by(supports, question.signature.member).keys().has((id, question.signature.member))
+}
+
 // The grower asked or seconded this question, or one that it came from.
 pub spec fn backs(questions: Questions, supports: Supports, grower: Str, id: Str) -> Bool {
   any origin: Text {

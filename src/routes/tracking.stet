@@ -8,6 +8,7 @@ import ../lineage { reach }
 import ../progress { Status, is_fully_answered, parts_of }
 import ../question { QuestionId, stored }
 import ../state { State, database }
+import ../support { asked_by }
 import ../wording { Change }
 import ./paging { Page, Wanted }
 import ./views { QuestionView }
@@ -111,7 +112,7 @@ fn list_ancestry(
 
 fn list_asked(caller: SignedIn<Text>, request: Request, wanted: Wanted) -> Page<Report> {
   database.read(request, state => {
-    rows = state.supports.all_with_key(it => it.asker, caller.id).reversed()
+    rows = asked_by(state.supports, caller.id)
     paging.of_rows(
       rows.page(wanted.from, wanted.limit, (key, _) => Report(state, key.0, first_parts))
     )
