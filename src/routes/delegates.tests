@@ -1,3 +1,4 @@
+import json
 import tasks
 import server/scenarios { day, kill, move_clock, start }
 import ../scenes {
@@ -176,5 +177,56 @@ test "an answer has 1 to 8,000 characters" {
     expect answer(dee, id, " ").status() == 400
     expect answer(dee, id, "é".repeat(8_001)).status() == 400
     expect answer(dee, id, "é".repeat(8_000)).status() == 200
+  })
+}
+
+test "seconds that come and go while a question is combined and sent still count once" {
+  with_cooperative(coop => {
+    (ann, bo) = (coop.grower("ann", coop.creek), coop.grower("bo", coop.creek))
+    (cy, dee) = (coop.grower("cy", coop.creek), coop.delegate("dee", coop.creek))
+    ids = ["Drying?", "Storage?"].map(text => ask(ann, coop.creek, text))
+    expect second(cy, ids[0]).status() == 200
+
+    statuses = simulate(only: [], () => tasks.map_index(4, i => {
+      reply = match i {
+        0 | 1 => second(bo, ids[i])
+        2 => cy.delete("/questions/{ids[0]}/second")
+        else => send_up(dee, created(combine(dee, ids, "Fees?")))
+      }
+
+      reply.status()
+    }))
+
+    expect statuses == [200, 200, 200, 201]
+    expect coop.inbox(coop.plains) == ["Fees?: 2"]
+  })
+}
+
+test "a new limit applies at once, and unused sends don't carry over" {
+  with_cooperative(coop => {
+    dee = coop.delegate("dee", coop.creek)
+    ids = ["A", "B"].map(text => ask(dee, coop.creek, text))
+    expect coop.office.put("/boards/{coop.creek}/limit", `{"weekly_limit":0}`).status() == 200
+    expect refusal(send_up(dee, ids[0])) == "409 limit_reached"
+
+    expect coop.office.put("/boards/{coop.creek}/limit", `{"weekly_limit":1}`).status() == 200
+    expect dee.get("/boards/{coop.creek}/inbox").int_at("weekly_limit") == 1
+    move_clock(day * 7)
+    expect send_up(dee, ids[0]).status() == 201
+    expect refusal(send_up(dee, ids[1])) == "409 limit_reached"
+  })
+}
+
+test "one step combines at most 200 questions, and divides one into at most 20" {
+  with_cooperative(coop => {
+    dee = coop.delegate("dee", coop.creek)
+    ids = List.filled_by(201, i => "missing-{i}")
+    expect combine(dee, ids, "All").status() == 400
+    expect combine(dee, ids[..200], "All").status() == 404
+
+    id = ask(dee, coop.creek, "Everything?")
+    body = json.object().put("parts", List.filled(21, "Part?")).finish()
+    expect dee.post("/questions/{id}/divide", body).status() == 400
+    expect divide(dee, id, List.filled(20, "Part?")).size == 20
   })
 }

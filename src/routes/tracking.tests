@@ -1,4 +1,4 @@
-import server/scenarios
+import server/scenarios { move_clock }
 import ../scenes {
   answer, ask, column, combine, created, divide, refusal, reword, second, send_up, with_cooperative,
 }
@@ -93,5 +93,58 @@ test "an asker sees how their own words were changed, overall and at each step" 
     expect column(ann.get("/questions/{sent}/ancestry"), "items", "id")
       == [own, other, polite, combined]
     expect ann.get("/questions/{own}/ancestry").int_at("items.size") == 0
+  })
+}
+
+test "a question that's sent shows its own words and wait, and both ends of its link" {
+  with_cooperative(coop => {
+    (ann, dee) = (coop.grower("ann", coop.creek), coop.delegate("dee", coop.creek))
+    id = ask(ann, coop.creek, "Why?")
+    move_clock(1h)
+    sent = send_up(dee, id)
+
+    own = ann.get("/questions/{id}")
+    expect own.text_at("question.became.0") == created(sent) and sent.text_at("sources.0") == id
+    expect sent.text_at("text") == "Why?" and sent.text_at("position.tier") == "regional"
+    expect sent.text_at("first_asked") == own.text_at("question.by.at")
+    expect sent.text_at("by.at") != own.text_at("question.by.at")
+    expect sent.text_at("by.board") == coop.creek
+
+    reply = answer(coop.delegate("rae", coop.plains), created(sent), "Because.")
+    expect reply.text_at("answer.by.name") == "rae"
+  })
+}
+
+test "a member's lists have just their own questions and seconds, newest first" {
+  with_cooperative(coop => {
+    (ann, bo) = (coop.grower("ann", coop.creek), coop.grower("bo", coop.creek))
+    anns = ["A", "B", "C"].map(text => ask(ann, coop.creek, text))
+    for id in anns { expect second(bo, id).status() == 200 }
+    expect second(ann, ask(bo, coop.creek, "D")).status() == 200
+    expect bo.delete("/questions/{anns[1]}/second").status() == 200
+
+    expect column(ann.get("/me/questions"), "items", "question.text") == ["C", "B", "A"]
+    expect column(bo.get("/me/seconds"), "items", "question.text") == ["C", "A"]
+  })
+}
+
+test "someone who loses their seat can follow only what they asked, and their seconds stand" {
+  with_cooperative(coop => {
+    (ann, dee) = (coop.grower("ann", coop.creek), coop.delegate("dee", coop.creek))
+    (own, other) = (ask(ann, coop.creek, "Own"), ask(dee, coop.creek, "Other"))
+    retrying = ann.with_header("idempotency-key", "second")
+    expect second(retrying, other).status() == 200
+    expect coop.office.delete("/boards/{coop.creek}/seats/ann").status() == 204
+
+    for path in ["", "/history", "/ancestry"] {
+      expect ann.get("/questions/{own}{path}").status() == 200
+      for id in [other, "nothing"] {
+        expect refusal(ann.get("/questions/{id}{path}")) == "403 no_seat"
+      }
+    }
+
+    expect not second(retrying, other).contains("Other")
+    expect refusal(ann.delete("/questions/{other}/second")) == "403 not_a_grower"
+    expect coop.inbox(coop.creek) == ["Other: 2", "Own: 1"]
   })
 }
