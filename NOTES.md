@@ -21,11 +21,14 @@ SPEC.md is silent on these. Each says what the service does today.
 ## Rules that must always hold
 1. I count once toward a question, however many paths carry my support to it.
 2. My question is marked answered only when all of its parts are.
-3. My question never vanishes. Each part of it is answered, or I can see where it's waiting.
-4. Nobody rewrites my words or an answer. A change makes a new question that points to the old.
+3. My question never vanishes, and stays in my own list. Each part of it is answered, or I can see
+   where it's waiting.
+4. Nobody rewrites my words or an answer. A change makes a new question, and the two point to each
+   other. No change restarts my wait, and sending a question upward keeps its words.
 5. A board never sends more questions upward than its limit.
 6. A question never ranks below one that has fewer supporters and has waited less.
 7. Only I give or withdraw my support, and only a board's delegates act on its inbox.
+8. Every question and answer is signed by the member who wrote it.
 
 ## Other rules
 - A member may sit on several boards, with one role on each. Growers sit only on local boards, and

@@ -82,26 +82,49 @@ write safe to retry. NOTES.md has the other rules and limits.
 
 ## What's proved, and what's tested
 
-Proved of every route, trusting the library's store, and also checked at each change:
+Every proof trusts the library's store and sign-in, and says nothing of a request that panics, which
+saves nothing. That fair requests are accepted is only tested.
+
+Proved of every route, and also checked at each change:
 - No question's words, signature or sources are changed, no answer is changed, and neither is removed.
 - A question that leaves an inbox unanswered gives way to one or more that wait and point back to it.
-- A question changes board only by being sent to the one above, within that week's limit. Where a
-  week begins is only tested.
-- Only its board's delegates answer or replace a question. A question is signed by its true author.
-- Nobody gives or withdraws another's support, and only the office changes boards and seats.
+  A new question's sources were all waiting, and now point on to it.
+- A new question's wait is the longest of its sources', or starts when it's asked.
+- A question changes board only by being sent to the one above, in the same words, and within the
+  limit for that week, which runs from Monday at 00:00 UTC.
+- Every question starts out waiting, and only its board's delegates answer or replace it.
+- Questions and answers carry their true author's id, the name on their seat, and the time.
+- Only a local board's members ask and second there. Nobody gives or withdraws another's support,
+  and nobody can stop being a question's asker, or become one later.
+- Only the office changes boards and seats. A board is one tier below its parent, and only its limit
+  ever changes.
 
-Proved of the calculations:
-- A delegate's new question is counted as having just the growers who asked or seconded anything in
-  its ancestry, once each, and as having waited at least as long as its sources. Keeping that count
-  right as seconds come and go later is only tested.
-- A question's status is `answered` just when a part has an answer and no part is still waiting.
-  Finding the parts misses none, and adds none from elsewhere.
-- The key that sorts an inbox puts a higher score first, so a question is never behind one with
-  fewer supporters and a shorter wait. Listing by that key, and the rank shown, are only tested.
+Proved of all the data, from an empty store and after any number of changes. Nothing reads the saved
+rows to confirm these:
+- Each question's count is exactly the growers who asked or seconded it or anything that it came
+  from, once each, however seconds come and go.
+- Every link of ancestry goes both ways, and every question has a part that's waiting or answered.
+- Every question that a member asked is in the list that `GET /me/questions` pages through.
 
-Only tested: who may read, ask and second, the quotas, the word changes, the paging and JSON of
-replies, simultaneous requests, and crashes and disk faults. Counts, statuses, ranks and limits are
-also compared with a plain model over long random runs.
+Counts also have a cheaper check at each change, which is tested and not proved. A stored count may
+move only as the caller's support does. A new question has its source's count, or if it's combined,
+one between the largest of its sources' and their sum.
+
+Proved of what's shown:
+- A report says `answered` just when every part has an answer. Finding the parts misses none, and
+  adds none from elsewhere.
+- An inbox has just the questions that wait at its board, with the highest score first. None is
+  behind one that has fewer supporters and has waited less. That each is listed once, and the order
+  of ties in the list, are only tested.
+- A question shows its stored count, and a position just while it waits. Its `rank` is the number in
+  its inbox with a higher score, plus its place by id among those that tie, and `out_of` is the
+  number waiting there. Those two proofs suppose that the store counts a range of an index
+  correctly, which is only tested.
+
+The proofs stop at those lists and records. Only tested: that each route sends the right one, their
+paging and JSON, who may read, the quotas, the word changes, simultaneous requests, and crashes and
+disk faults. Counts, statuses, ranks and limits are also compared with a plain model over long random
+runs.
 
 Measured by hand with 5,000 growers, 25,000 questions and 150,000 seconds: it peaked at 120 MB and
 restarted in half a second. The slowest step, on one national question that combined them all, took

@@ -1,10 +1,12 @@
 // Carries growers' questions up through a cooperative's boards, and the answers back down.
 //
 // What must never happen, and what stops it:
-// - A grower counts twice. support.stet counts a set of growers, and never adds two counts.
+// - A grower counts twice, or a count goes stale. Every change is proved to keep `State.is_valid`
+//   in state.stet, which has the exact counts.
 // - A question is marked answered while a part waits. progress.stet works that out from the parts.
-// - A question ranks below a weaker one. ranking.stet has the order and its proofs.
-// - A question is lost or rewritten, a board passes its limit, or someone acts without the right.
+// - A question ranks below a weaker one, or shows a wrong position. inbox.stet has those proofs.
+// - A question is lost, rewritten, cut off from its ancestry or taken from its asker, a wait is
+//   restarted, a signature is forged, a board passes its limit, or someone acts without the right.
 //   `State.rules` in state.stet refuses those, whichever route tries.
 
 import cores
