@@ -132,5 +132,4 @@ proof fn same_size(listed: [QuestionId], rows: SpecMap<QuestionId, Question>) {
   claim SpecSet.of(listed).size() == rows.size()
 
   prove SpecSet.of(listed) == SpecSet.of(rows.keys())
-  prove SpecSet.of(rows.keys()).size() == rows.size()
 }

@@ -116,10 +116,6 @@ pub fn reach(questions: Questions, starts: [QuestionId], direction: Direction) -
   }
 
   var found = Set.of(starts), pending = copy starts
-  prove every start in starts { leads_to(questions, start, start, direction) } by {
-    empty_path(questions, start, direction)
-  }
-
   while pending.pop() is some(id) {
     invariant every key: Text {
       if found.has(key) {
@@ -134,13 +130,6 @@ pub fn reach(questions: Questions, starts: [QuestionId], direction: Direction) -
     for at, next in linked {
       invariant found.has(id) and linked[..at].all(key => found.has(key))
       invariant is_closed(questions, found, pending + [id], direction)
-      invariant are_reachable(questions, found, starts, direction)
-
-      invariant every key: Text {
-        if found.has(key) {
-          any start in starts { leads_to(questions, start, key, direction) }
-        }
-      }
 
       prove every start in starts {
         if leads_to(questions, start, id, direction) { leads_to(questions, start, next, direction) }

@@ -63,8 +63,6 @@ pub proof fn making_keeps_counts(
       if new.sources.is_empty() {
         prove backers(after, has, [id]) == SpecSet<MemberId>().with_key(asker)
       } else {
-        prove every source in new.sources { before.row(source) is not none }
-        prove every grower: Text { has.row((id, grower)) is none }
         prove backers(after, has, [id]) == backers(before, had, new.sources)
       }
     }
@@ -119,6 +117,7 @@ proof fn one_more_backer(
   claim backers(questions, more, [key]).size()
     == backers(questions, fewer, [key]).size() + Int(is_first)
 
+  // Only this grower's backing can differ, so the set gains them or stays as it was.
   prove every other: Text {
     backs(questions, more, other, key)
       == (backs(questions, fewer, other, key) or (other == grower and is_first))

@@ -25,22 +25,6 @@ spec fn gives_way(before: Questions, after: Questions, id: Str, question: Questi
 pub proof fn growth_keeps_links(before: Questions, after: Questions) {
   require only_grows(before, after), links_go_both_ways(before)
   claim links_go_both_ways(after)
-
-  prove every id: Text {
-    every next: Text {
-      if is_linked(after, id, next, :to_successors) { is_linked(after, next, id, :to_sources) }
-    }
-  } by {
-    prove is_linked(before, id, next, :to_successors) == is_linked(before, next, id, :to_sources)
-  }
-
-  prove every id: Text {
-    every next: Text {
-      if is_linked(after, next, id, :to_sources) { is_linked(after, id, next, :to_successors) }
-    }
-  } by {
-    prove is_linked(before, id, next, :to_successors) == is_linked(before, next, id, :to_sources)
-  }
 }
 
 pub proof fn growth_keeps_ends(before: Questions, after: Questions) {
@@ -59,12 +43,7 @@ pub proof fn growth_keeps_ends(before: Questions, after: Questions) {
     path_is_kept(before, after, id, end, :to_successors)
     if after.row(end)?.fate is some(:became(successors)) {
       add_last_link(after, id, end, successors[0], :to_successors)
-      prove is_end(after, successors[0])
     }
-  }
-
-  prove every id: Text { leads_to(after, id, id, :to_successors) } by {
-    empty_path(after, id, :to_successors)
   }
 }
 
@@ -93,7 +72,6 @@ proof fn was_within(before: Questions, after: Questions, id: Str, origin: Str, s
   decreases max(steps, 0)
   claim leads_to(before, id, origin, :to_sources) and before.row(origin) is not none
 
-  empty_path(before, id, :to_sources)
   if id != origin {
     prove every next: Text {
       if is_linked(after, id, next, :to_sources)
@@ -101,7 +79,6 @@ proof fn was_within(before: Questions, after: Questions, id: Str, origin: Str, s
         leads_to(before, id, origin, :to_sources) and before.row(origin) is not none
       }
     } by {
-      prove is_linked(before, id, next, :to_sources) and is_linked(before, next, id, :to_successors)
       was_within(before, after, next, origin, steps - 1)
       add_first_link(before, id, next, origin, :to_sources)
     }

@@ -9,8 +9,6 @@ proof fn has_path(questions: Questions, start: Str, end: Str, direction: Directi
 
 pub proof fn empty_path(questions: Questions, id: Str, direction: Direction) {
   claim leads_to(questions, id, id, direction)
-
-  has_path(questions, id, id, direction, Steps { count: 0 })
 }
 
 proof fn add_first_link(
@@ -39,23 +37,12 @@ pub proof fn split_path(questions: Questions, start: Str, end: Str, direction: D
       is_linked(questions, start, next, direction) and leads_to(questions, next, end, direction)
     })
 
-  empty_path(questions, start, direction)
   prove every next: Text {
     if is_linked(questions, start, next, direction) and leads_to(questions, next, end, direction) {
       leads_to(questions, start, end, direction)
     }
   } by {
     add_first_link(questions, start, next, end, direction)
-  }
-
-  prove every next: Text {
-    every steps: Steps {
-      if leads_within(questions, next, end, direction, steps.count - 1) {
-        leads_to(questions, next, end, direction)
-      }
-    }
-  } by {
-    has_path(questions, next, end, direction, Steps { count: steps.count - 1 })
   }
 }
 
@@ -94,7 +81,6 @@ proof fn add_last_within(
   claim leads_to(questions, start, last, direction)
 
   if start == end {
-    empty_path(questions, last, direction)
     add_first_link(questions, start, last, last, direction)
   } else {
     prove every next: Text {
@@ -104,7 +90,6 @@ proof fn add_last_within(
       }
     } by {
       add_last_within(questions, next, end, last, direction, steps - 1)
-      add_first_link(questions, start, next, last, direction)
     }
   }
 }
@@ -193,7 +178,6 @@ proof fn kept_within(
   decreases max(steps, 0)
   claim leads_to(other, start, end, direction)
 
-  empty_path(other, start, direction)
   if start != end {
     prove every next: Text {
       if is_linked(one, start, next, direction)
@@ -255,7 +239,6 @@ proof fn reverse_within(
   decreases max(steps, 0)
   claim leads_to(questions, end, start, back)
 
-  empty_path(questions, start, back)
   if start != end {
     prove every next: Text {
       if is_linked(questions, start, next, forth)
