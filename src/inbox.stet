@@ -112,16 +112,7 @@ fn count_ties(questions: Questions, id: Str, question: Question) -> Int {
   spec tied = tied_through(questions, id, question)
   claim result == min(tied.size(), 1 << 50)  // The store counts no higher.
 
-  same_key = questions.all_with_key(it => it.inbox, inbox_key(question))
-
-  // This step and the next keep the search short.
-  prove every key: Text {
-    same_key.plan.rows.has(key)
-      == (waiting_at(questions, question.board).get(key) is some(other)
-        and score(other) == score(question))
-  }
-
-  ties = same_key.through(id)
+  ties = questions.all_with_key(it => it.inbox, inbox_key(question)).through(id)
   prove every key: Text { ties.plan.rows.has(key) == tied.has(key) }
   prove ties.plan.rows.size() == tied.size()
   ties.count()
