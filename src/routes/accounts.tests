@@ -1,6 +1,6 @@
 import json
-import server/scenarios { Reply, anonymous }
-import ../scenes { refusal, with_cooperative }
+import server/scenarios { Reply, anonymous, as_user }
+import ../scenes { Cooperative, refusal, with_cooperative }
 
 with scenarios
 
@@ -15,4 +15,31 @@ test "an email address is refused as a name, and leaves no account behind" {
       expect enter("/login", name).status() == 401
     }
   })
+}
+
+type Ending = Text where it.size <= 12
+
+// Returns false if the name is refused. An account can do nothing without a seat, so any other
+// has to be one that the office can seat.
+fn join_and_sit(coop: Cooperative, name: Str) -> Bool {
+  joined = enter("/join", name)
+  if joined.status() == 400 { return false }
+
+  member = as_user("member").with_login(joined)
+  expect coop.seat(name.percent_encode(), coop.creek, "grower").status() == 200
+  expect member.get("/me/seats").text_at("items.0.board") == coop.creek
+  true
+}
+
+test "whoever can join can be seated, whichever sign is in their name" {
+  with_cooperative(coop => {
+    for code in u8(' ')..=u8('~') {
+      sign = Char(code)
+      expect join_and_sit(coop, "a{code}{sign}farm.example") == (sign is not '/' | '@')
+    }
+  })
+}
+
+test "whoever can join can be seated, in any script" (ending: Ending) {
+  with_cooperative(coop => { _ = join_and_sit(coop, "a{ending}") })
 }
