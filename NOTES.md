@@ -41,6 +41,8 @@ SPEC.md is silent on these. Each says what the service does today.
 - Only questions that are waiting in the same inbox can be combined.
 - Of two questions with the same score, the one whose id was made first ranks higher.
 - Unused sends don't carry over. A new limit applies at once, and a limit of 0 stops a board sending.
+- A name has up to 64 bytes, with no `/`, and no `@` after its first character. An older account
+  with such an `@` can't be seated, so its owner has to join again under another name.
 - Boards can't be moved, renamed or removed. Accounts can't be renamed or deleted.
 - A question has up to 1,000 characters, and an answer up to 8,000. Neither may be blank.
 - One step combines 2 to 200 questions, or divides one into 2 to 20.
