@@ -230,3 +230,12 @@ test "one step combines at most 200 questions, and divides one into at most 20" 
     expect divide(dee, id, List.filled(20, "Part?")).size == 20
   })
 }
+
+test "an answer with nothing to see is refused, and its question goes on waiting" {
+  with_cooperative(coop => {
+    (ann, dee) = (coop.grower("ann", coop.creek), coop.delegate("dee", coop.creek))
+    id = ask(ann, coop.creek, "Why?")
+    expect answer(dee, id, "\u{200b}").status() == 400
+    expect ann.get("/questions/{id}").text_at("status") == "unanswered"
+  })
+}
