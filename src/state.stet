@@ -2,6 +2,7 @@
 // is sent.
 import server/saved_state { Tx }
 import server/store
+import ./blank { is_blank }
 import ./board { Board, BoardId, MemberId, Seat, office_role }
 import ./lineage { lines_all_end, links_go_both_ways, only_grows }
 import ./question { Question, Questions, Signature, Step, sent_in_week }
@@ -145,6 +146,21 @@ pub State is saved_state.Stored {
     kept_by_neighbor =
       tx.keeps_rule("only a local board's members ask and second there", by_neighbor)
     proved require kept_by_neighbor
+
+    // A question that's sent keeps its words, even if they're older than this rule.
+    has_words = after.all_new_questions(
+      before,
+      (_, new) => new.step is :sent or not is_blank(new.text),
+    )
+      and questions.all_changes(before.questions, (_, was, now) => {
+        question = now else return true
+        :answered(answer) = question.fate else return true
+        was?.fate == question.fate or not is_blank(answer.text)
+      })
+      and boards.all_new_values(before.boards, board => board.name, name => not is_blank(name))
+
+    kept_words = tx.keeps_rule("nothing blank is written", has_words)
+    proved require kept_words
 
     // `is_valid` has the exact counts. Recounting would be slow, so these check how counts move.
     // They follow links, which the rules above have to vouch for first.

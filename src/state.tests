@@ -284,6 +284,40 @@ test "only a local board's members ask and second there" {
   expect broken_rule(before, "rae", state => ask(edit state, regional)) == rule
 }
 
+test "nothing blank is written" {
+  (rule, text) = ("nothing blank is written", "\u{200b}")
+  blank = Question { ..asked_by("ann"), text }
+  expect broken_rule(creek(), "ann", state => ask(edit state, blank)) == rule
+  expect broken_rule(creek(), "dee", state => set_fate(edit state, "why", answered(text))) == rule
+  expect broken_rule(creek(), "dee", state => {
+    take_step(edit state, "why", :reworded, "creek")
+    tamper(edit state, "why-next", reworded => { reworded.text = text })
+  }) == rule
+
+  nation = Board { name: text, tier: :national, uplink: none }
+  expect broken_rule(State {}, "office", state => state.boards.put("nation", nation)) == rule
+}
+
+test "what was saved blank can still be seconded, sent and given a limit" {
+  var before = creek(), board = creek().board("creek")
+  (text, uplink) = ("\u{200b}", Uplink { parent: "plains", weekly_limit: 9 })
+  board.name = text
+  before.boards.put("creek", board)
+  tamper(edit before, "why", why => { why.text = text })
+  expect broken_rule(before, "office", state => state.boards.put("creek", Board {
+    ..board,
+    uplink,
+  })) is none
+
+  expect broken_rule(before, "dee", state => {
+    take_step(edit state, "why", :sent, "plains")
+    tamper(edit state, "why-next", sent => { sent.text = text })
+  }) is none
+
+  set_fate(edit before, "why", answered(text))
+  expect broken_rule(before, "dee", state => second(edit state)) is none
+}
+
 test "a count moves only with the caller's support" {
   rule = "a count moves only with the caller's support"
   count: Size = each(0, 2, 900)
