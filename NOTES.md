@@ -44,7 +44,8 @@ SPEC.md is silent on these. Each says what the service does today.
 - A name has up to 64 bytes, with no `/`, and no `@` after its first character. An older account
   with such an `@` can't be seated, so its owner has to join again under another name.
 - Boards can't be moved, renamed or removed. Accounts can't be renamed or deleted.
-- A question has up to 1,000 characters, and an answer up to 8,000. Neither may be blank.
+- A question has up to 1,000 characters, and an answer up to 8,000. Neither may be blank, nor may a
+  board's name. A text of only invisible characters counts as blank.
 - One step combines 2 to 200 questions, or divides one into 2 to 20.
 - In a week, a member may ask 100 questions, and a delegate's steps may make 5,000.
 - In a list of reports, each has its first five parts. `GET /questions/:id?from=` gives the rest.

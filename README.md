@@ -94,6 +94,7 @@ Proved of every route, and also checked at each change:
   limit for that week, which runs from Monday at 00:00 UTC.
 - Every question starts out waiting, and only its board's delegates answer or replace it.
 - Questions and answers carry their true author's id, the name on their seat, and the time.
+- No blank question, answer or board name is written. Which characters count as blank is only tested.
 - Only a local board's members ask and second there. Nobody gives or withdraws another's support,
   and nobody can stop being a question's asker, or become one later.
 - Only the office changes boards and seats. A board is one tier below its parent, and only its limit

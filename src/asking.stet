@@ -3,7 +3,7 @@ import error
 import server/saved_state { Tx }
 import ./access
 import ./progress { parts_of }
-import ./question { Question, QuestionId, QuestionText }
+import ./question { Question, QuestionId, NewQuestionText }
 import ./state { State }
 import ./support
 import ./week { week_of }
@@ -11,7 +11,7 @@ import ./week { week_of }
 // This only keeps one account from filling the store.
 const max_asked_in_week = 100
 
-pub fn ask(edit state: State, edit tx: Tx, board: Str, text: QuestionText) -> QuestionId {
+pub fn ask(edit state: State, edit tx: Tx, board: Str, text: NewQuestionText) -> QuestionId {
   signature = access.sign_as_grower(state, tx, board)
   asked = state.questions.count_by(it => it.asked_in_week, (tx.user_id, week_of(tx.now)))
   if asked >= max_asked_in_week {

@@ -2,6 +2,7 @@
 // under those.
 import error
 import unicode
+import ./blank { is_blank }
 
 // The account role of the cooperative's office, which sets up the boards and seats their members.
 pub const office_role = 1
@@ -10,6 +11,9 @@ pub type BoardId = Text
 
 pub type BoardName = Text
   where not unicode.trim(it).is_empty(), "can't be blank", it.char_count() <= 100
+
+// What the office may write. Saved rows may be older than this rule, so their type can't have it.
+pub type NewBoardName = BoardName where not is_blank(it), "can't be blank"
 
 pub type WeeklyLimit = Int where it >= 0
 

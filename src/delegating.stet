@@ -3,10 +3,11 @@
 import error
 import server/saved_state { Tx }
 import ./access
+import ./blank { is_blank }
 import ./board { no_board_above }
 import ./question {
-  Answer, AnswerText, Question, QuestionId, QuestionText, Questions, Signature, Step, sent_in_week,
-  stored,
+  Answer, NewAnswerText, NewQuestionText, Question, QuestionId, QuestionText, Questions, Signature,
+  Step, sent_in_week, stored,
 }
 import ./state { State }
 import ./support { supporters_of }
@@ -16,16 +17,21 @@ import ./week { week_of }
 const max_derived_in_week = 5_000
 
 pub type ToCombine = List<QuestionId> where 2 <= it.size <= 200
-pub type PartTexts = List<QuestionText> where 2 <= it.size <= 20
+pub type PartTexts = List<NewQuestionText> where 2 <= it.size <= 20
 
-pub fn reword(edit state: State, edit tx: Tx, id: Str, text: QuestionText) -> QuestionId {
+pub fn reword(edit state: State, edit tx: Tx, id: Str, text: NewQuestionText) -> QuestionId {
   signature = sign_for(state, tx, id)
   successor = add(edit state, edit tx, derive(state, [id], :reworded, signature, text))
   retire(edit state.questions, id, [successor])
   successor
 }
 
-pub fn combine(edit state: State, edit tx: Tx, ids: ToCombine, text: QuestionText) -> QuestionId {
+pub fn combine(
+  edit state: State,
+  edit tx: Tx,
+  ids: ToCombine,
+  text: NewQuestionText,
+) -> QuestionId {
   error.check(Set.of(ids).size == ids.size, "a question is listed twice")
   signature = sign_for(state, tx, ids[0])
   for at, id in ids {
@@ -55,6 +61,7 @@ pub fn divide(edit state: State, edit tx: Tx, id: Str, texts: PartTexts) -> List
         (old state).questions.row(key) is none
           and state.questions.row(key) is some(part)
           and part == Question { ..first, text: part.text }
+          and not is_blank(part.text)
       } else {
         state.questions.row(key) == (old state).questions.row(key)
       }
@@ -80,7 +87,7 @@ pub fn send_up(edit state: State, edit tx: Tx, id: Str) -> QuestionId {
   successor
 }
 
-pub fn answer(edit state: State, tx: Tx, id: Str, text: AnswerText) {
+pub fn answer(edit state: State, tx: Tx, id: Str, text: NewAnswerText) {
   given = Answer { text, signature: sign_for(state, tx, id) }
   _ = state.questions.update(id, question => { question.fate = :answered(given) })
 }

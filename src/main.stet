@@ -6,8 +6,9 @@
 // - A question is marked answered while a part waits. progress.stet works that out from the parts.
 // - A question ranks below a weaker one, or shows a wrong position. inbox.stet has those proofs.
 // - A question is lost, rewritten, cut off from its ancestry or taken from its asker, a wait is
-//   restarted, a signature is forged, a board passes its limit, or someone acts without the right.
-//   `State.rules` in state.stet refuses those, whichever route tries.
+//   restarted, a signature is forged, a board passes its limit, something blank is written, or
+//   someone acts without the right. `State.rules` in state.stet refuses those, whichever route
+//   tries.
 
 import cores
 import settings

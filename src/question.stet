@@ -1,6 +1,7 @@
 // A question as it's stored, and the ways to find one.
 import unicode
 import server/store
+import ./blank { is_blank }
 import ./board { BoardId, MemberId }
 import ./ranking { rank_key }
 import ./week { Week, week_of }
@@ -12,6 +13,10 @@ pub type QuestionText = Text
 
 pub type AnswerText = Text
   where not unicode.trim(it).is_empty(), "can't be blank", it.char_count() <= 8_000
+
+// What a member may write. Saved rows may be older than this rule, so their types can't have it.
+pub type NewQuestionText = QuestionText where not is_blank(it), "can't be blank"
+pub type NewAnswerText = AnswerText where not is_blank(it), "can't be blank"
 
 // Who wrote something, from their seat on which board, and when.
 pub data Signature { member: MemberId, name: Text, board: BoardId, at: Moment }

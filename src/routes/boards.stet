@@ -3,7 +3,9 @@ import error
 import json { Json }
 import server/http { Created, Reply, Request, Response, SignedIn, Staff }
 import server/verbs { Verbs }
-import ../board { Board, BoardId, BoardName, Tier, Uplink, WeeklyLimit, no_board_above, tier_below }
+import ../board {
+  Board, BoardId, NewBoardName, Tier, Uplink, WeeklyLimit, no_board_above, tier_below,
+}
 import ../state { State, database }
 import ./paging { Page, Wanted }
 
@@ -33,7 +35,7 @@ fn list(_: SignedIn<Text>, request: Request, wanted: Wanted) -> Page<BoardView> 
   })
 }
 
-data NewBoard is Json { name: BoardName, parent: BoardId?, weekly_limit: WeeklyLimit? }
+data NewBoard is Json { name: NewBoardName, parent: BoardId?, weekly_limit: WeeklyLimit? }
 
 // A board's tier follows from its parent's.
 fn NewBoard.placed_in(self, state: State) -> Board {

@@ -5,7 +5,7 @@ import server/verbs { Verbs }
 import ../access
 import ../delegating { PartTexts, ToCombine }
 import ../inbox { inbox_of }
-import ../question { AnswerText, QuestionText, sent_in_week }
+import ../question { NewAnswerText, NewQuestionText, sent_in_week }
 import ../state { database }
 import ./paging { Wanted }
 import ./views { QuestionView, respond_created }
@@ -46,7 +46,7 @@ fn list_inbox(caller: SignedIn<Text>, request: Request, id: Str, wanted: Wanted)
   })
 }
 
-data Rewording is Json { text: QuestionText }
+data Rewording is Json { text: NewQuestionText }
 
 fn post_reword(caller: SignedIn<Text>, request: Request, id: Str, body: Rewording) -> Response {
   database.write(request, caller, (state, tx) => {
@@ -55,7 +55,7 @@ fn post_reword(caller: SignedIn<Text>, request: Request, id: Str, body: Rewordin
   })
 }
 
-data Combination is Json { questions: ToCombine, text: QuestionText }
+data Combination is Json { questions: ToCombine, text: NewQuestionText }
 
 fn post_combine(caller: SignedIn<Text>, request: Request, body: Combination) -> Response {
   database.write(request, caller, (state, tx) => {
@@ -81,7 +81,7 @@ fn post_send(caller: SignedIn<Text>, request: Request, id: Str) -> Response {
   })
 }
 
-data NewAnswer is Json { text: AnswerText }
+data NewAnswer is Json { text: NewAnswerText }
 
 fn post_answer(caller: SignedIn<Text>, request: Request, id: Str, new: NewAnswer) -> Response {
   database.write(request, caller, (state, tx) => {

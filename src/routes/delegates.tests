@@ -3,6 +3,7 @@ import tasks
 import server/scenarios { day, kill, move_clock, start }
 import ../scenes {
   answer, ask, column, combine, created, divide, refusal, reword, second, send_up, with_cooperative,
+  add_board, wording,
 }
 
 with scenarios
@@ -237,5 +238,24 @@ test "an answer with nothing to see is refused, and its question goes on waiting
     id = ask(ann, coop.creek, "Why?")
     expect answer(dee, id, "\u{200b}").status() == 400
     expect ann.get("/questions/{id}").text_at("status") == "unanswered"
+  })
+}
+
+test "each route refuses invisible words, and keeps the joiners in visible ones" {
+  with_cooperative(coop => {
+    dee = coop.delegate("dee", coop.creek)
+    (ids, unseen) = (["A", "B"].map(text => ask(dee, coop.creek, text)), "\u{feff} \u{200b}")
+    for reply in [
+      dee.post("/boards/{coop.creek}/questions", wording(unseen)),
+      reword(dee, ids[0], unseen),
+      combine(dee, ids, unseen),
+      dee.post("/questions/{ids[0]}/divide", json.object().put("parts", ["C", unseen]).finish()),
+      add_board(coop.office, unseen, coop.plains),
+    ] {
+      expect refusal(reply) == "400 bad_request" and reply.contains("can't be blank")
+    }
+
+    farmer = "🧑\u{200d}🌾"
+    expect answer(dee, ids[0], farmer).text_at("answer.text") == farmer
   })
 }

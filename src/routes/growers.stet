@@ -4,7 +4,7 @@ import server/http { Request, Response, SignedIn }
 import server/verbs { Verbs }
 import ../access
 import ../asking
-import ../question { QuestionText }
+import ../question { NewQuestionText }
 import ../state { database }
 import ./paging { Page, Wanted }
 import ./views { QuestionView, respond_created }
@@ -16,7 +16,7 @@ pub fn add_routes(edit router: http.Router<Text>) {
   router.write("DELETE /questions/:id/second", delete_second)
 }
 
-data NewQuestion is Json { text: QuestionText }
+data NewQuestion is Json { text: NewQuestionText }
 
 fn post_question(caller: SignedIn<Text>, request: Request, id: Str, new: NewQuestion) -> Response {
   database.write(request, caller, (state, tx) => {
