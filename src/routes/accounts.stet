@@ -20,7 +20,11 @@ pub fn add_routes(edit router: http.Router<Text>) {
 fn join(_: Anyone<NoLimit>, request: Request) -> Response {
   members.sign_up_and_log_in(request, members.login_in(request, "name"), database, (_, member) => {
     // Nothing here can confirm an address, and the office can't seat an unconfirmed one.
-    error.check(not member.unconfirmed, "a name can't be an email address, so leave out the @")
+    error.check(
+      not member.unconfirmed,
+      "a name can't be an email address, so leave out the @",
+      code: "bad_name",
+    )
     member.to_member().to_response()
   })
 }

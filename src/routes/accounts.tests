@@ -11,7 +11,7 @@ fn enter(path: Str, name: Str) -> Reply {
 test "an email address is refused as a name, and leaves no account behind" {
   with_cooperative(_ => {
     for name in ["ann@farm.example", "Ann @ Creek Farm"] {
-      expect refusal(enter("/join", name)) == "400 bad_request"
+      expect refusal(enter("/join", name)) == "400 bad_name"
       expect enter("/login", name).status() == 401
     }
   })
