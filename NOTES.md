@@ -14,9 +14,25 @@ SPEC.md is silent on these. Each says what the service does today.
 - **Who may read a question?** Everyone with a seat on any board, since a combined question's
   ancestry crosses boards. Questions are signed, and there are no private ones.
 - **Whose are the parts when a combined question is divided?** Every part belongs to all of the
-  askers, so each of them waits for all of the parts.
+  askers, so each of them waits for all of the parts. So a delegate can also give their own question
+  a popular one's supporters and wait, by combining the two and dividing them again. The history
+  shows it, but nothing stops it. Instead, a division could say which askers each part is for.
 - **What if a member forgets their password?** The service sends no mail, and has no way to change
-  or reset one. The office can seat a new account, but that counts as another grower.
+  or reset one. The office can seat a new account, but that counts as another grower: the old
+  account's seconds stand, so one person can count twice, and their old questions aren't in their
+  new list. Instead, the office could reset passwords, but it could then sign in as anyone.
+- **What if the office's password gets out?** It can't be changed, and that account can't be shut.
+  A new `OFFICE_PASSWORD` is ignored, and a new `OFFICE_NAME` adds an office beside the old one.
+  Instead, there could be routes to change a password and to disable an account.
+- **How often may one question be divided?** Only the delegates' weekly quota limits it, and a
+  second updates every part while other writes wait. With one quota (5,000 parts) spent on one
+  question, seconding it takes about 0.15 s. With 16 it's refused with 422, and 100 reports that
+  lead to it take 15 s to list. Nothing undoes that. Instead, a question's parts could be capped.
+- **Must paging an inbox show every question?** It's ranked live, so a question that moves
+  meanwhile may be missed or repeated. A gap in the ranks shows that, and a fresh read has it.
+  Instead, the pages could come from one moment's ranking, and be out of date.
+- **May a name be an email address?** No, since the service can't confirm one, and names are shown
+  to every member. It doesn't check who is behind any name, so the office has to, before seating it.
 
 ## Rules that must always hold
 1. I count once toward a question, however many paths carry my support to it.
@@ -43,10 +59,10 @@ SPEC.md is silent on these. Each says what the service does today.
 - Unused sends don't carry over. A new limit applies at once, and a limit of 0 stops a board sending.
 - A name has up to 64 bytes, with no `/`, and no `@` after its first character. An older account
   with such an `@` can't be seated, so its owner has to join again under another name.
-- Boards can't be moved, renamed or removed. Accounts can't be renamed or deleted.
+- Boards can't be moved, renamed or removed, and two may have the same name. Accounts can't be
+  renamed or deleted.
 - A question has up to 1,000 characters, and an answer up to 8,000. Neither may be blank, nor may a
   board's name. A text of only invisible characters counts as blank.
 - One step combines 2 to 200 questions, or divides one into 2 to 20.
 - In a week, a member may ask 100 questions, and a delegate's steps may make 5,000.
 - In a list of reports, each has its first five parts. `GET /questions/:id?from=` gives the rest.
-- An inbox is ranked live, so a question that moves while it's being paged may be missed or repeated.

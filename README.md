@@ -15,7 +15,8 @@ their question has become, how its words changed, and where each unanswered part
 
 Those two settings make the account of the cooperative's office, the first time they're given.
 `HOST` and `PORT` default to 127.0.0.1:8080, and `DATA`, the folder that it saves to, to `data`. On
-a network, put it behind TLS, and list the names that it answers to in `HOSTS`.
+a network, put it behind a TLS proxy, set `STET_BEHIND_PROXY=https`, and list the names that it
+answers to in `HOSTS`.
 
 This takes one question up a tier and back:
 
@@ -83,7 +84,8 @@ write safe to retry. NOTES.md has the other rules and limits.
 ## What's proved, and what's tested
 
 Every proof trusts the library's store and sign-in, and says nothing of a request that panics, which
-saves nothing. That fair requests are accepted is only tested.
+saves nothing. That a fair request is accepted, and that it saves the words or the second that were
+sent, is only tested.
 
 Proved of every route, and also checked at each change:
 - No question's words, signature or sources are changed, no answer is changed, and neither is removed.
@@ -113,7 +115,8 @@ one between the largest of its sources' and their sum.
 
 Proved of what's shown:
 - A report says `answered` just when every part has an answer. Finding the parts misses none, and
-  adds none from elsewhere.
+  adds none from elsewhere. Whether it says `unanswered` or `partly_answered` otherwise, and its
+  exact numbers of parts, are only tested.
 - An inbox has just the questions that wait at its board, with the highest score first. None is
   behind one that has fewer supporters and has waited less. That each is listed once, and the order
   of ties in the list, are only tested.
