@@ -14,7 +14,7 @@ SPEC.md is silent on these. Each says what the service does today.
 - **Who may read a question?** Everyone with a seat on any board, since a combined question's
   ancestry crosses boards. Questions are signed, and there are no private ones.
 - **Whose are the parts when a combined question is divided?** Every part belongs to all of the
-  askers, so each of them waits for all of the parts. So a delegate can also give their own question
+  askers, so each of them waits for all of the parts. A delegate can thus give their own question
   a popular one's supporters and wait, by combining the two and dividing them again. The history
   shows it, but nothing stops it. Instead, a division could say which askers each part is for.
 - **What if a member forgets their password?** The service sends no mail, and has no way to change
