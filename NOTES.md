@@ -3,16 +3,6 @@
 ## Open questions for the owner
 SPEC.md is silent on these. Each says what the service does today.
 
-- **How many is "a limited number"?** The office gives each local and regional board a limit for
-  each calendar week, which starts on Monday at 00:00 UTC. The board's delegates share it.
-- **How do supporters weigh against time waited?** One supporter is worth one day. The wait runs
-  from when the oldest question behind an entry was asked, so no delegate's edit restarts it.
-- **Who may answer?** A delegate of whichever board holds the question, so a local board needn't
-  spend its limit on what it already knows. An answer names its board, and is final.
-- **Who is a grower?** Anyone can make an account, but it can do nothing until the office seats it
-  on a board. Otherwise one person could second a question from many accounts.
-- **Who may read a question?** Everyone with a seat on any board, since a combined question's
-  ancestry crosses boards. Questions are signed, and there are no private ones.
 - **Whose are the parts when a combined question is divided?** Every part belongs to all of the
   askers, so each of them waits for all of the parts. A delegate can thus give their own question
   a popular one's supporters and wait, by combining the two and dividing them again. The history
@@ -24,15 +14,6 @@ SPEC.md is silent on these. Each says what the service does today.
 - **What if the office's password gets out?** It can't be changed, and that account can't be shut.
   A new `OFFICE_PASSWORD` is ignored, and a new `OFFICE_NAME` adds an office beside the old one.
   Instead, there could be routes to change a password and to disable an account.
-- **How often may one question be divided?** Only the delegates' weekly quota limits it, and a
-  second updates every part while other writes wait. With one quota (5,000 parts) spent on one
-  question, seconding it takes about 0.15 s. With 16 it's refused with 422, and 100 reports that
-  lead to it take 15 s to list. Nothing undoes that. Instead, a question's parts could be capped.
-- **Must paging an inbox show every question?** It's ranked live, so a question that moves
-  meanwhile may be missed or repeated. A gap in the ranks shows that, and a fresh read has it.
-  Instead, the pages could come from one moment's ranking, and be out of date.
-- **May a name be an email address?** No, since the service can't confirm one, and names are shown
-  to every member. It doesn't check who is behind any name, so the office has to, before seating it.
 
 ## Rules that must always hold
 1. I count once toward a question, however many paths carry my support to it.
@@ -47,6 +28,9 @@ SPEC.md is silent on these. Each says what the service does today.
 8. Every question and answer is signed by the member who wrote it.
 
 ## Other rules
+- Anyone can make an account, but it can do nothing until the office seats it on a board. The
+  service doesn't check who is behind a name, so the office has to, before seating it.
+- Everyone with a seat on any board may read every question. None is private or unsigned.
 - A member may sit on several boards, with one role on each. Growers sit only on local boards, and
   a local board's delegates may ask and second there too.
 - A delegate isn't a supporter of what they reword, combine, divide or send, unless they second it.
@@ -55,14 +39,26 @@ SPEC.md is silent on these. Each says what the service does today.
 - An asker counts as a supporter. They can't second, edit or withdraw their own question.
 - Someone who loses their seat keeps their questions, and their seconds stand.
 - Only questions that are waiting in the same inbox can be combined.
+- A delegate of whichever board holds a question may answer it. An answer names its board, and is
+  final.
+- In an inbox, one supporter is worth one day's wait. The wait runs from when the oldest question
+  behind an entry was asked.
 - Of two questions with the same score, the one whose id was made first ranks higher.
+- An inbox is ranked live, so a question that moves while it's being paged may be missed or
+  repeated. A gap in the ranks shows that, and a fresh read has it.
+- The office gives each local and regional board a limit on sends for each calendar week, which
+  starts on Monday at 00:00 UTC. The board's delegates share it.
 - Unused sends don't carry over. A new limit applies at once, and a limit of 0 stops a board sending.
-- A name has up to 64 bytes, with no `/`, and no `@` after its first character. An older account
-  with such an `@` can't be seated, so its owner has to join again under another name.
+- A name has up to 64 bytes and no `/`. It can't be an email address, so it has no `@` after its
+  first character. An older account with such an `@` can't be seated, so its owner has to join
+  again under another name.
 - Boards can't be moved, renamed or removed, and two may have the same name. Accounts can't be
   renamed or deleted.
 - A question has up to 1,000 characters, and an answer up to 8,000. Neither may be blank, nor may a
   board's name. A text of only invisible characters counts as blank.
 - One step combines 2 to 200 questions, or divides one into 2 to 20.
 - In a week, a member may ask 100 questions, and a delegate's steps may make 5,000.
+- Only that quota limits how often a question is divided. A second updates every part while other
+  writes wait, which takes about 0.15 s for 5,000 parts. At 80,000 it's refused with 422, and 100
+  reports that lead to the question take 15 s to list.
 - In a list of reports, each has its first five parts. `GET /questions/:id?from=` gives the rest.
