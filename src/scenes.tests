@@ -3,10 +3,13 @@ import json
 import server/scenarios { Reply, TestClient, anonymous, as_user }
 import ./main
 
+// Every account starts with this, including the office's.
+pub const first_password = "wheat and barley"
+
 pub fn with_server(scene: fn()) {
   scenarios.run(
     main.main,
-    settings: ["OFFICE_NAME=office", "OFFICE_PASSWORD=wheat and barley"],
+    settings: ["OFFICE_NAME=office", "OFFICE_PASSWORD={first_password}"],
     scene,
   )
 }
@@ -15,7 +18,19 @@ pub fn sign_up(name: Str) -> TestClient { enter("/join", name) }
 pub fn log_in(name: Str) -> TestClient { enter("/login", name) }
 
 fn enter(path: Str, name: Str) -> TestClient {
-  as_user(name).with_login(anonymous().post(path, "name={name}&password=wheat+and+barley", :form))
+  form = "name={name}&password={first_password.percent_encode()}"
+  as_user(name).with_login(anonymous().post(path, form, :form))
+}
+
+pub fn try_login(name: Str, password: Str) -> Reply {
+  anonymous().post("/login", json.object().put("name", name).put("password", password).finish())
+}
+
+pub fn change_password(member: TestClient, old_password: Str, new_password: Str) -> Reply {
+  member.post(
+    "/me/password",
+    json.object().put("old_password", old_password).put("new_password", new_password).finish(),
+  )
 }
 
 // Returns the id of what a request made.
@@ -66,6 +81,22 @@ fn Cooperative.admit(self, name: Str, board: Str, role: Str) -> TestClient {
   member = sign_up(name)
   expect @seat(name, board, role).status() == 200
   member
+}
+
+pub fn Cooperative.set_creek_limit(self, caller: TestClient) -> Reply {
+  caller.put("/boards/{@creek}/limit", `{"weekly_limit":2}`)
+}
+
+// Ann and Bob are growers at Creek. She has asked `question`, and he has seconded it.
+pub data Neighbors { ann: TestClient, bob: TestClient, question: Text }
+
+pub fn with_neighbors(scene: fn(Cooperative, Neighbors)) {
+  with_cooperative(coop => {
+    (ann, bob) = (coop.grower("ann", coop.creek), coop.grower("bob", coop.creek))
+    question = ask(ann, coop.creek, "Why?")
+    expect second(bob, question).status() == 200
+    scene(coop, Neighbors { ann, bob, question })
+  })
 }
 
 pub fn wording(text: Str) -> Text { json.object().put("text", text).finish() }
