@@ -54,6 +54,10 @@ SPEC.md is silent on these. Each says what the service does today.
   again under another name.
 - Boards can't be moved, renamed or removed, and two may have the same name. Accounts can't be
   renamed or deleted.
+- A password has 8 characters or more, and up to 4,096 bytes. It can't be a very common one, and one
+  that a request sets can't be the account's name.
+- Wrong old passwords are slowed after five. After ten, an account gets one try every 30 s, and 429
+  in between, even with the right one.
 - A question has up to 1,000 characters, and an answer up to 8,000. Neither may be blank, nor may a
   board's name. A text of only invisible characters counts as blank.
 - One step combines 2 to 200 questions, or divides one into 2 to 20.

@@ -52,6 +52,7 @@ call "$ann" GET "/questions/$asked"
 | `POST /join`, `POST /login` | anyone | `{name, password}` gets a bearer `token` |
 | `GET /healthz` | anyone | Whether it's up |
 | `POST /logout` | signed in | Ends the session |
+| `POST /me/password` | signed in | `{old_password, new_password}` gets a new `token`, and ends all of your earlier ones |
 | `GET /boards`, `GET /me/seats` | signed in | The boards, and your seats on them |
 | `POST /boards` | office | `{name}` for the national board, then `{name, parent, weekly_limit}` |
 | `PUT /boards/:id/limit` | office | `{weekly_limit}` |

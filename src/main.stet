@@ -23,12 +23,14 @@ import ./routes/accounts
 import ./routes/boards
 import ./routes/delegates
 import ./routes/growers
+import ./routes/passwords
 import ./routes/seats
 import ./routes/tracking
 import ./state { database }
 
 fn add_routes(edit router: http.Router<Text>) {
   accounts.add_routes(edit router)
+  passwords.add_routes(edit router)
   boards.add_routes(edit router)
   seats.add_routes(edit router)
   growers.add_routes(edit router)

@@ -2,10 +2,10 @@
 import tasks
 import server/access_test { Customer }
 import server/request_search
-import server/scenarios { Reply, TestClient }
+import server/scenarios { Reply, TestClient, as_user }
 import ./scenes {
-  Cooperative, add_region, answer, ask, combine, created, divide, log_in, reword, second, send_up,
-  sign_up, with_cooperative, with_server, wording,
+  Cooperative, add_region, answer, ask, change_password, combine, created, divide, first_password,
+  log_in, reword, second, send_up, sign_up, with_cooperative, with_server, wording,
 }
 
 with scenarios
@@ -31,7 +31,8 @@ fn set_up_region(name: Str) -> Customer {
   combined = created(combine(delegate, parts[..2], "For wheat and oats?"))
   _ = created(send_up(delegate, combined))
   expect answer(delegate, parts[2], "In May.").status() == 200
-  (outsider, spare) = (sign_up("{name}-outsider"), log_in(name))
+  changed = change_password(sign_up("{name}-outsider"), first_password, first_password)
+  (outsider, spare) = (as_user("{name}-outsider").with_login(changed), log_in(name))
   Customer {
     people: [delegate, grower],
     staff: [office],

@@ -18,7 +18,7 @@ pub fn sign_up(name: Str) -> TestClient { enter("/join", name) }
 pub fn log_in(name: Str) -> TestClient { enter("/login", name) }
 
 fn enter(path: Str, name: Str) -> TestClient {
-  form = "name={name}&password={first_password.percent_encode()}"
+  form = "name={name.percent_encode()}&password={first_password.percent_encode()}"
   as_user(name).with_login(anonymous().post(path, form, :form))
 }
 

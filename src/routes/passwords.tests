@@ -1,6 +1,8 @@
-import server/scenarios { anonymous, as_user, start }
+import json
+import server/scenarios { anonymous, as_user, checkpoint, start, wait }
 import ../scenes {
-  Neighbors, change_password, first_password, log_in, refusal, try_login, with_neighbors,
+  Neighbors, change_password, first_password, log_in, refusal, sign_up, try_login, with_cooperative,
+  with_neighbors,
 }
 
 with scenarios
@@ -47,5 +49,63 @@ test "the office changes its own password, and a restart doesn't put the first o
     start([])
     expect try_login("office", first_password).status() == 401
     expect try_login("office", new_password).status() == 200
+  })
+}
+
+test "guesses at the old password are slowed" {
+  with_cooperative(_ => {
+    (ann, since) = (sign_up("ann"), checkpoint())
+    for i in 0..10 {
+      expect change_password(ann, "guess {i}", new_password).status() == 403
+    }
+
+    expect checkpoint().at - since.at >= 7_000  // After five, one is tried every 1.5 s.
+
+    expect change_password(ann, first_password, new_password).status() == 429
+    wait(30s)
+    expect change_password(ann, first_password, new_password).status() == 200
+  })
+}
+
+// Returns whether /join takes this password for this name, and expects a change to agree.
+fn is_accepted(name: Str, password: Str) -> Bool {
+  body = json.object().put("name", name).put("password", password).finish()
+  joined = anonymous().post("/join", body)
+  if joined.status() == 200 {
+    expect change_password(as_user("member").with_login(joined), password, password).status() == 200
+    return true
+  }
+
+  expect refusal(joined) == "400 bad_password"
+  member = sign_up(name)
+  expect refusal(change_password(member, first_password, password)) == "400 bad_password"
+  expect member.get("/me/seats").status() == 200
+  expect try_login(name, first_password).status() == 200
+  false
+}
+
+test "a new password is refused if /join would refuse it" {
+  with_cooperative(_ => {
+    for (name, password) in [
+      ("ann", "seven 7"),
+      ("bob", "x".repeat(4_097)),
+      ("cy", "ILoveYou"),
+      ("annabelle", "annabelle"),
+      ("Bartholomew", "\u{a0}bARTHOLOMEW "),
+      ("élodie-marie", "E\u{301}LODIE-MARIE"),
+      ("großbauer", "GROSSBAUER"),
+      ("ışık-ipek", "IŞIK-İPEK"),
+    ] {
+      expect not is_accepted(name, password)
+    }
+
+    for (name, password) in [
+      ("dee", "eight 88"),
+      ("don", "x".repeat(4_096)),
+      ("dot", "with a \u{0} in it"),
+      ("rosalinde", "rosalindé"),
+    ] {
+      expect is_accepted(name, password)
+    }
   })
 }

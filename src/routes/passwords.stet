@@ -1,0 +1,38 @@
+// The routes that replace a password. The library ends all of the account's sessions as they do.
+import error
+import json { Json }
+import unicode
+import server/account { Password }
+import server/http { Request, Response, SignedIn }
+import server/members
+import server/verbs { Verbs }
+import ../state { database }
+
+pub fn add_routes(edit router: http.Router<Text>) {
+  // Hashing a password needs a longer time limit.
+  router.with(members.slow, group => { group.write("POST /me/password", change) })
+}
+
+data Change is Json { old_password: Password, new_password: Text }
+
+fn change(caller: SignedIn<Text>, request: Request, sent: Change) -> Response {
+  new_password = Password(sent.new_password)
+  members.new_password(request, caller, sent.old_password, new_password, database, (_, member) => {
+    refuse_own_name(member.name, sent.new_password)
+    member.to_response()
+  })
+}
+
+// The library applies all of its other rules to any new password, but this one only at /join.
+fn refuse_own_name(name: Str, password: Str) {
+  error.check(
+    plain_spelling(password) != plain_spelling(name),
+    "the password can't be the name that you sign in with",
+    code: "bad_password",
+  )
+}
+
+// `unicode.name_key` wouldn't do, since /join also takes ı and İ for i.
+fn plain_spelling(text: Str) -> Text {
+  unicode.upper(unicode.lower_simple(unicode.nfc(unicode.trim(text))))
+}
