@@ -1,6 +1,6 @@
 // Helpers for the tests that run the real server on a simulated network, disk and clock.
 import json
-import server/scenarios { Reply, TestClient, anonymous, as_user }
+import server/scenarios { Reply, TestClient, anonymous, as_user, start }
 import ./main
 
 // Every account starts with this, including the office's.
@@ -12,6 +12,10 @@ pub fn with_server(scene: fn()) {
     settings: ["OFFICE_NAME=office", "OFFICE_PASSWORD={first_password}"],
     scene,
   )
+}
+
+pub fn restart_with_office(name: Str, password: Str) {
+  start(["OFFICE_NAME={name}", "OFFICE_PASSWORD={password}"])
 }
 
 pub fn sign_up(name: Str) -> TestClient { enter("/join", name) }
