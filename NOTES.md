@@ -11,9 +11,6 @@ SPEC.md is silent on these. Each says what the service does today.
   or reset one. The office can seat a new account, but that counts as another grower: the old
   account's seconds stand, so one person can count twice, and their old questions aren't in their
   new list. Instead, the office could reset passwords, but it could then sign in as anyone.
-- **What if the office's password gets out?** It can't be changed, and that account can't be shut.
-  A new `OFFICE_PASSWORD` is ignored, and a new `OFFICE_NAME` adds an office beside the old one.
-  Instead, there could be routes to change a password and to disable an account.
 
 ## Rules that must always hold
 1. I count once toward a question, however many paths carry my support to it.
@@ -26,6 +23,8 @@ SPEC.md is silent on these. Each says what the service does today.
 6. A question never ranks below one that has fewer supporters and has waited less.
 7. Only I give or withdraw my support, and only a board's delegates act on its inbox.
 8. Every question and answer is signed by the member who wrote it.
+9. An office that has been replaced can do nothing, and no start leaves the service without a working
+   office if it had one.
 
 ## Other rules
 - Anyone can make an account, but it can do nothing until the office seats it on a board. The
@@ -54,6 +53,7 @@ SPEC.md is silent on these. Each says what the service does today.
   again under another name.
 - Boards can't be moved, renamed or removed, and two may have the same name. Accounts can't be
   renamed or deleted.
+- An earlier release could leave several offices. They all work until a start makes a new one.
 - A password has 8 characters or more, and up to 4,096 bytes. It can't be a very common one, and one
   that a request sets can't be the account's name.
 - Wrong old passwords are slowed after five. After ten, an account gets one try every 30 s, and 429

@@ -13,7 +13,15 @@ their question has become, how its words changed, and where each unanswered part
     stet build
     OFFICE_NAME=office OFFICE_PASSWORD='wheat and barley' tmp/main
 
-Those two settings make the account of the cooperative's office, the first time they're given.
+Those two settings make the account of the cooperative's office, the first time that name is given.
+A new `OFFICE_PASSWORD` alone is ignored, so change it by `POST /me/password`.
+
+To replace an office whose password is lost or has got out, start with a new name and password. That
+shuts every earlier office for good: its tokens get 401, and logging in to it gets 403. Its boards,
+seats and limits stay, as does all that it wrote. If the name is taken or was used before, or the
+password is refused, the service starts with the office that it had, so check that you can log in as
+the new one.
+
 `HOST` and `PORT` default to 127.0.0.1:8080, and `DATA`, the folder that it saves to, to `data`. On
 a network, put it behind a TLS proxy, set `STET_BEHIND_PROXY=https`, and list the names that it
 answers to in `HOSTS`.

@@ -8,3 +8,7 @@ limits src/main.stet
   may edit ($DATA or data) including $MORE_DATA
   // Nothing checks `State.is_valid` as the server runs, so no change may skip its proof.
   nobody may use saved_state.Tx.skip_proof
+  // Only a start makes or shuts an office, and a shut one stays shut.
+  only src/main may use src/office.stet
+  only src/office may use members.add_admin_from_env_with, members.disable, members.allowed_by_app
+  nobody may use members.add_admin_from_env, members.enable, members.set_role

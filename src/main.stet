@@ -9,6 +9,8 @@
 //   restarted, a signature is forged, a board passes its limit, something blank is written, or
 //   someone acts without the right. `State.rules` in state.stet refuses those, whichever route
 //   tries.
+// - A replaced office acts, or a start leaves no office. office.stet makes the new one and shuts
+//   the others in one change, and the limits in package.stet let no code reopen or promote anyone.
 
 import cores
 import settings
@@ -19,6 +21,7 @@ import server/http
 import server/members
 import server/saved_state
 import ./board { office_role }
+import ./office
 import ./routes/accounts
 import ./routes/boards
 import ./routes/delegates
@@ -56,7 +59,7 @@ pub fn main() {
   // Check the settings first, since opening the data may upgrade it, and that can't be undone.
   http_config.validate(host)
   with saved_state.Store = database.open() {
-    members.add_admin_from_env("OFFICE_NAME", "OFFICE_PASSWORD", database, office_role)
+    office.appoint_from_settings()
     cores.each(config.core_count(port), _ => {
       http.serve(
         host,

@@ -1,8 +1,11 @@
-import server/scenarios
+import server/scenarios { start }
+import ./board { office_role }
+import ./main
 import ./scenes {
   Neighbors, first_password, log_in, refusal, restart_with_office, sign_up, try_login,
-  with_neighbors,
+  with_cooperative, with_neighbors,
 }
+import ./state { database }
 
 with scenarios
 
@@ -41,4 +44,50 @@ test "a start that makes no office shuts nobody" {
       expect try_login("office", first_password).status() == 200
     }
   })
+}
+
+test "whatever fails as the office is replaced, just one of the two works" {
+  set_time_limit(5m)
+  with_cooperative(coop => {
+    simulate(() => restart_with_office("office2", first_password))
+
+    // This start can't finish the job, so it shows what the one above saved.
+    restart_with_office("", "")
+    statuses = [
+      coop.set_creek_limit(coop.office).status(),
+      try_login("office", first_password).status(),
+      try_login("office2", first_password).status(),
+    ]
+    expect statuses == [200, 200, 401] or statuses == [401, 403, 200]
+  })
+}
+
+// Adds an office and shuts none, as earlier releases did, and then starts the server.
+fn start_with_extra_office() -> u8 {
+  {
+    with saved_state.Store = database.open() {
+      members.add_admin_from_env("EXTRA_NAME", "EXTRA_PASSWORD", database, office_role)
+      database.close()
+    }
+  } catch _ {
+    return 1
+  }
+
+  main.main()
+}
+
+test "the offices that an earlier release left all work, until a new one shuts them all" {
+  scenarios.run(
+    start_with_extra_office,
+    settings: ["EXTRA_NAME=office", "EXTRA_PASSWORD={first_password}"],
+    () => {
+      start(["EXTRA_NAME=office2", "OFFICE_NAME=office2", "OFFICE_PASSWORD={first_password}"])
+      earlier = ["office", "office2"].map(name => log_in(name))
+      for client in earlier { expect client.get("/boards").status() == 200 }
+
+      restart_with_office("office3", first_password)
+      for client in earlier { expect client.get("/boards").status() == 401 }
+      expect log_in("office3").post("/boards", `{"name":"Nation"}`).status() == 201
+    },
+  )
 }
