@@ -37,6 +37,11 @@ pub fn change_password(member: TestClient, old_password: Str, new_password: Str)
   )
 }
 
+pub fn reset_password(caller: TestClient, name: Str, password: Str) -> Reply {
+  body = json.object().put("password", password).finish()
+  caller.put("/members/{name.percent_encode()}/password", body)
+}
+
 // Returns the id of what a request made.
 pub fn created(reply: Reply) -> Text {
   expect reply.status() == 201

@@ -1,8 +1,8 @@
 import json
 import server/scenarios { anonymous, as_user, checkpoint, start, wait }
 import ../scenes {
-  Neighbors, change_password, first_password, log_in, refusal, sign_up, try_login, with_cooperative,
-  with_neighbors,
+  Neighbors, ask, change_password, column, first_password, log_in, refusal, reset_password, second,
+  sign_up, try_login, with_cooperative, with_neighbors,
 }
 
 with scenarios
@@ -64,6 +64,38 @@ test "guesses at the old password are slowed" {
     expect change_password(ann, first_password, new_password).status() == 429
     wait(30s)
     expect change_password(ann, first_password, new_password).status() == 200
+  })
+}
+
+test "a grower who forgets their password gets their own account back, and counts once" {
+  with_neighbors((coop, Neighbors { bob, question, .. }) => {
+    (own, id) = (ask(bob, coop.creek, "When?"), try_login("bob", first_password).text_at("id"))
+    expect reset_password(coop.office, "BOB", new_password).status() == 204
+    expect bob.get("/me/questions").status() == 401
+    expect try_login("bob", first_password).status() == 401
+
+    login = try_login("bob", new_password)
+    back = as_user("bob").with_login(login)
+    expect login.text_at("id") == id
+    expect column(back.get("/me/seats"), "items", "board") == [coop.creek]
+    expect column(back.get("/me/questions"), "items", "question.id") == [own]
+    expect second(back, question).int_at("supporters") == 2
+    expect back.delete("/questions/{question}/second").int_at("supporters") == 1
+  })
+}
+
+test "only the office resets a password, and never an office's" {
+  with_neighbors((coop, Neighbors { ann, bob, .. }) => {
+    for caller in [ann, coop.delegate("dee", coop.creek), bob] {
+      expect reset_password(caller, "bob", new_password).status() == 403
+    }
+
+    expect reset_password(anonymous(), "bob", new_password).status() == 401
+    expect reset_password(coop.office, "nobody", new_password).status() == 404
+    expect refusal(reset_password(coop.office, "bob", "abc")) == "400 bad_password"
+    expect reset_password(coop.office, "office", new_password).status() == 403
+
+    for caller in [bob, coop.office] { expect caller.get("/me/questions").status() == 200 }
   })
 }
 
