@@ -1,7 +1,8 @@
 // Compares who can sign in, and as what, with a plain model of the accounts.
 import server/scenarios { StoredRow, TestClient, as_user, stored_rows }
 import ./scenes {
-  Cooperative, ask, change_password, first_password, restart_with_office, try_login, with_neighbors,
+  Cooperative, ask, change_password, first_password, reset_password, restart_with_office, try_login,
+  with_neighbors,
 }
 
 with scenarios
@@ -14,7 +15,10 @@ table Secret | words: Str {
   too_short  | "abc"
 }
 
-type Step = change(Person, old_password: Secret, new_password: Secret) | start(Person?, Secret)
+type Step =
+  | change(Person, old_password: Secret, new_password: Secret)
+  | reset(Person, Secret)
+  | start(Person?, Secret)
 
 // A slow test gets few runs, so each is this long. More steps could reach the limit on guesses,
 // which the model leaves out.
@@ -36,8 +40,14 @@ fn Model.set_password(edit self, owner: Person, password: Secret) {
   @end_tokens(owner)
 }
 
+fn Model.latest_token(self, owner: Person) -> Token? {
+  copy try @tokens.last_where(token => token.owner == owner)
+}
+
+fn Model.is_office(self, person: Person) -> Bool { @accounts.get(person)?.is_office == true }
+
 fn Model.change(edit self, person: Person, old_password: Secret, new_password: Secret) {
-  token = copy (@tokens.last_where(token => token.owner == person) else return)
+  token = @latest_token(person) else return
   reply = change_password(token.client, old_password.words, new_password.words)
   if token.has_ended {
     expect reply.status() == 401
@@ -48,6 +58,28 @@ fn Model.change(edit self, person: Person, old_password: Secret, new_password: S
   } else {
     @set_password(person, new_password)
     @tokens.push(Token { owner: person, client: as_user(person.name).with_login(reply) })
+  }
+}
+
+// Everyone tries it, since only one of them is the office.
+fn Model.reset(edit self, owner: Person, password: Secret) {
+  for caller in Person.all {
+    token = @latest_token(caller) else continue
+    status = reset_password(token.client, owner.name, password.words).status()
+    if token.has_ended {
+      expect status == 401
+    } else if not @is_office(caller) {
+      expect status == 403
+    } else if password is :too_short {
+      expect status == 400
+    } else if not @accounts.has(owner) {
+      expect status == 404
+    } else if @is_office(owner) {
+      expect status == 403
+    } else {
+      expect status == 204
+      @set_password(owner, password)
+    }
   }
 }
 
@@ -87,8 +119,8 @@ fn Model.try_tokens(self, coop: Cooperative) {
   var offices = Set<Person>()
   for token in @tokens {
     status = coop.set_creek_limit(token.client).status()
-    is_office = @accounts.get(token.owner)?.is_office == true
-    expect status == (if token.has_ended { 401 } else if is_office { 200 } else { 403 })
+    expect status
+      == (if token.has_ended { 401 } else if @is_office(token.owner) { 200 } else { 403 })
     if status == 200 { offices.add(token.owner) }
   }
 
@@ -122,6 +154,7 @@ test "only the latest password, tokens and office work" (steps: Steps) {
       match step {
         :change(person, old_password, new_password) =>
           model.change(person, old_password, new_password)
+        :reset(owner, password) => model.reset(owner, password)
         :start(named, password) => model.start(named, password)
       }
 
