@@ -1,16 +1,12 @@
 # Notes
 
 ## Open questions for the owner
-SPEC.md is silent on these. Each says what the service does today.
+SPEC.md is silent on this. It says what the service does today.
 
 - **Whose are the parts when a combined question is divided?** Every part belongs to all of the
   askers, so each of them waits for all of the parts. A delegate can thus give their own question
   a popular one's supporters and wait, by combining the two and dividing them again. The history
   shows it, but nothing stops it. Instead, a division could say which askers each part is for.
-- **What if a member forgets their password?** The service sends no mail, and has no way to change
-  or reset one. The office can seat a new account, but that counts as another grower: the old
-  account's seconds stand, so one person can count twice, and their old questions aren't in their
-  new list. Instead, the office could reset passwords, but it could then sign in as anyone.
 
 ## Rules that must always hold
 1. I count once toward a question, however many paths carry my support to it.
@@ -25,6 +21,10 @@ SPEC.md is silent on these. Each says what the service does today.
 8. Every question and answer is signed by the member who wrote it.
 9. An office that has been replaced can do nothing, and no start leaves the service without a working
    office if it had one.
+10. Only I, by giving my password, or the office can change my password. After that, no earlier token
+    or password signs in as me.
+11. Changing or resetting a password, or replacing the office, changes no seat, question, second,
+    count or position.
 
 ## Other rules
 - Anyone can make an account, but it can do nothing until the office seats it on a board. The

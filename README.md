@@ -65,6 +65,7 @@ call "$ann" GET "/questions/$asked"
 | `POST /boards` | office | `{name}` for the national board, then `{name, parent, weekly_limit}` |
 | `PUT /boards/:id/limit` | office | `{weekly_limit}` |
 | `PUT`, `DELETE /boards/:id/seats/:name` | office | `{role}` is `grower` or `delegate` |
+| `PUT /members/:name/password` | office | `{password}` resets it and ends their tokens, for any account but an office's |
 | `POST /boards/:id/questions` | its growers | `{text}` asks a question |
 | `PUT`, `DELETE /questions/:id/second` | its board's growers | Gives or withdraws a second |
 | `POST /questions/:id/reword` | its board's delegates | `{text}` |
@@ -89,6 +90,11 @@ its `parts`. Each part has the `changes` from the question's words to its own, a
 A list is `{items, next}`. It takes `?limit=`, from 1 to 100, and goes on at `?from=NEXT` for as
 long as it has a `next`. A refusal is `{error, message}`. Send an `Idempotency-Key` header to make a
 write safe to retry. NOTES.md has the other rules and limits.
+
+If a member forgets their password, the office resets it, and they get their own account back with
+its seats, questions and seconds. **A reset lets the office sign in as that member,** so the member
+should then change the password. The service can't tell that two accounts are one person, so any
+that were already made stay apart, and each counts as a supporter.
 
 ## What's proved, and what's tested
 

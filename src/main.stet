@@ -9,6 +9,9 @@
 //   restarted, a signature is forged, a board passes its limit, something blank is written, or
 //   someone acts without the right. `State.rules` in state.stet refuses those, whichever route
 //   tries.
+// - Someone else changes a member's password, or an earlier token or password outlives the change.
+//   Only routes/passwords.stet may set one, by library calls that check the caller and end
+//   sessions.
 // - A replaced office acts, or a start leaves no office. office.stet makes the new one and shuts
 //   the others in one change, and the limits in package.stet let no code reopen or promote anyone.
 

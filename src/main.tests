@@ -5,7 +5,7 @@ import server/request_search
 import server/scenarios { Reply, TestClient, as_user }
 import ./scenes {
   Cooperative, add_region, answer, ask, change_password, combine, created, divide, first_password,
-  log_in, reword, second, send_up, sign_up, with_cooperative, with_server, wording,
+  log_in, reset_password, reword, second, send_up, sign_up, with_cooperative, with_server, wording,
 }
 
 with scenarios
@@ -31,12 +31,16 @@ fn set_up_region(name: Str) -> Customer {
   combined = created(combine(delegate, parts[..2], "For wheat and oats?"))
   _ = created(send_up(delegate, combined))
   expect answer(delegate, parts[2], "In May.").status() == 200
-  changed = change_password(sign_up("{name}-outsider"), first_password, first_password)
+  _ = sign_up("{name}-outsider")
+  expect reset_password(office, "{name}-outsider", first_password).status() == 204
+  changed = change_password(log_in("{name}-outsider"), first_password, first_password)
   (outsider, spare) = (as_user("{name}-outsider").with_login(changed), log_in(name))
   Customer {
     people: [delegate, grower],
     staff: [office],
-    staff_only: ["POST /boards", "/boards/:id/limit", "/boards/:id/seats/:name"],
+    staff_only: [
+      "POST /boards", "/boards/:id/limit", "/boards/:id/seats/:name", "/members/:name/password",
+    ],
     refused: [
       (outsider, "/boards/:id/*"),
       (outsider, "/questions/*"),

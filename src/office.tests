@@ -2,8 +2,8 @@ import server/scenarios { start }
 import ./board { office_role }
 import ./main
 import ./scenes {
-  Neighbors, first_password, log_in, refusal, restart_with_office, sign_up, try_login,
-  with_cooperative, with_neighbors,
+  Neighbors, first_password, log_in, refusal, reset_password, restart_with_office, sign_up,
+  try_login, with_cooperative, with_neighbors,
 }
 import ./state { database }
 
@@ -17,6 +17,8 @@ test "a new office shuts the old one for good" {
 
     (successor, _) = (log_in("office2"), sign_up("cy"))
     expect successor.put("/boards/{coop.creek}/seats/cy", `{"role":"grower"}`).status() == 200
+    expect reset_password(successor, "bob", "another long one").status() == 204
+    expect reset_password(successor, "office", "another long one").status() == 403
     report = ann.get("/questions/{question}")
     expect report.int_at("question.supporters") == 2
       and report.int_at("question.position.rank") == 1

@@ -3,14 +3,17 @@ import error
 import json { Json }
 import unicode
 import server/account { Password }
-import server/http { Request, Response, SignedIn }
+import server/http { Request, Response, SignedIn, Staff }
 import server/members
 import server/verbs { Verbs }
 import ../state { database }
 
 pub fn add_routes(edit router: http.Router<Text>) {
   // Hashing a password needs a longer time limit.
-  router.with(members.slow, group => { group.write("POST /me/password", change) })
+  router.with(members.slow, group => {
+    group.write("POST /me/password", change)
+    group.write("PUT /members/:name/password", reset)
+  })
 }
 
 data Change is Json { old_password: Password, new_password: Text }
@@ -20,6 +23,20 @@ fn change(caller: SignedIn<Text>, request: Request, sent: Change) -> Response {
   members.new_password(request, caller, sent.old_password, new_password, database, (_, member) => {
     refuse_own_name(member.name, sent.new_password)
     member.to_response()
+  })
+}
+
+data Reset is Json { password: Text }
+
+fn reset(caller: Staff<Text>, request: Request, name: Str, sent: Reset) -> Response {
+  hash = members.hash_password(sent.password, database)
+  database.write(request, caller, (_, tx) => {
+    member = error.found(tx.members.by_name(name))
+
+    // A staff permission covers only lower roles, so any office's account gets 403.
+    members.set_password(edit tx, member.id, hash, members.as_staff(caller), database)
+    refuse_own_name(member.name, sent.password)
+    http.empty(204)
   })
 }
 

@@ -1,8 +1,8 @@
 import json
 import server/scenarios { anonymous, as_user, checkpoint, start, wait }
 import ../scenes {
-  Neighbors, ask, change_password, column, first_password, log_in, refusal, reset_password, second,
-  sign_up, try_login, with_cooperative, with_neighbors,
+  Cooperative, Neighbors, ask, change_password, column, first_password, log_in, refusal,
+  reset_password, second, sign_up, try_login, with_cooperative, with_neighbors,
 }
 
 with scenarios
@@ -99,25 +99,29 @@ test "only the office resets a password, and never an office's" {
   })
 }
 
-// Returns whether /join takes this password for this name, and expects a change to agree.
-fn is_accepted(name: Str, password: Str) -> Bool {
+// Returns whether /join takes this password for this name, and expects a change and a reset to
+// agree.
+fn is_accepted(coop: Cooperative, name: Str, password: Str) -> Bool {
   body = json.object().put("name", name).put("password", password).finish()
   joined = anonymous().post("/join", body)
   if joined.status() == 200 {
     expect change_password(as_user("member").with_login(joined), password, password).status() == 200
+    expect reset_password(coop.office, name, password).status() == 204
+    expect try_login(name, password).status() == 200
     return true
   }
 
   expect refusal(joined) == "400 bad_password"
   member = sign_up(name)
   expect refusal(change_password(member, first_password, password)) == "400 bad_password"
+  expect refusal(reset_password(coop.office, name, password)) == "400 bad_password"
   expect member.get("/me/seats").status() == 200
   expect try_login(name, first_password).status() == 200
   false
 }
 
 test "a new password is refused if /join would refuse it" {
-  with_cooperative(_ => {
+  with_cooperative(coop => {
     for (name, password) in [
       ("ann", "seven 7"),
       ("bob", "x".repeat(4_097)),
@@ -128,7 +132,7 @@ test "a new password is refused if /join would refuse it" {
       ("großbauer", "GROSSBAUER"),
       ("ışık-ipek", "IŞIK-İPEK"),
     ] {
-      expect not is_accepted(name, password)
+      expect not is_accepted(coop, name, password)
     }
 
     for (name, password) in [
@@ -137,7 +141,7 @@ test "a new password is refused if /join would refuse it" {
       ("dot", "with a \u{0} in it"),
       ("rosalinde", "rosalindé"),
     ] {
-      expect is_accepted(name, password)
+      expect is_accepted(coop, name, password)
     }
   })
 }
