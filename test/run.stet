@@ -6,7 +6,7 @@ import settings
 import unix
 import web
 
-const password = "wheat and barley"
+const first_password = "wheat and barley"
 
 data Joined is Json { token: Text }
 data Made is Json { id: Text }
@@ -23,7 +23,7 @@ fn start() -> exec.Child {
     error: :inherit,
     settings: [
       exec.EnvVar { name: "OFFICE_NAME", value: "office" },
-      exec.EnvVar { name: "OFFICE_PASSWORD", value: password },
+      exec.EnvVar { name: "OFFICE_PASSWORD", value: first_password },
     ],
     overrides: exec.any_environment(),
   }
@@ -34,7 +34,7 @@ fn start() -> exec.Child {
 }
 
 // `route` is "join" or "login".
-fn enter(route: Str, name: Str) -> web.Client {
+fn enter(route: Str, name: Str, password: Str = first_password) -> web.Client {
   url = settings.url("URL") else panic("URL isn't set")
   var client = web.Client { site: web.site(url) }
   login = json.object().put("name", name).put("password", password).finish()
@@ -55,6 +55,16 @@ fn set_up_boards(delegates: [Str]) -> Text {
   seat = web.Request { method: "PUT", body: :json(`{"role":"delegate"}`) }
   for name in delegates { _ = office.request("/boards/{board}/seats/{name}", seat) }
   board
+}
+
+// Has the office reset a member's password, which they then change. Both are as long as can be.
+fn recover(name: Str) -> web.Client {
+  (given, chosen) = ("🌾".repeat(1_024), "🌽".repeat(1_024))
+  reset = web.Request { method: "PUT", body: :json(json.object().put("password", given).finish()) }
+  _ = enter("login", "office").request("/members/{name}/password", reset)
+  change = json.object().put("old_password", given).put("new_password", chosen).finish()
+  _ = enter("login", name, given).post_json<Joined>("/me/password", change)
+  enter("login", name, chosen)
 }
 
 fn wording(text: Str) -> Text { json.object().put("text", text).finish() }
@@ -95,6 +105,8 @@ fn main() {
   if own_reports(don) != List.filled(100, Report { status: "answered", parts_answered: 20 }) {
     panic("an answer is lost")
   }
+
+  if own_reports(recover("dee")).size != 100 { panic("a reset lost a question") }
 
   if don.get_json<Listed>("/questions/{ids[0]}/history").items.size != 21 {
     panic("a step is lost")

@@ -1,8 +1,9 @@
 import json
-import server/scenarios { anonymous, as_user, checkpoint, start, wait }
+import tasks
+import server/scenarios { anonymous, as_user, checkpoint, count_writes_containing, start, wait }
 import ../scenes {
   Cooperative, Neighbors, ask, change_password, column, first_password, log_in, refusal,
-  reset_password, second, sign_up, try_login, with_cooperative, with_neighbors,
+  reset_password, restart_with_office, second, sign_up, try_login, with_cooperative, with_neighbors,
 }
 
 with scenarios
@@ -143,5 +144,87 @@ test "a new password is refused if /join would refuse it" {
     ] {
       expect is_accepted(coop, name, password)
     }
+  })
+}
+
+test "a thief who races a reset is left with no token and no password" {
+  with_neighbors((coop, Neighbors { bob, .. }) => {
+    replies = simulate(only: [], () => tasks.map_index(3, i => match i {
+      0 => reset_password(coop.office, "bob", new_password)
+      1 => change_password(bob, first_password, "the thief's own")
+      else => try_login("bob", first_password)
+    }))
+
+    expect replies[0].status() == 204
+    for reply in replies[1..] {
+      if reply.status() == 200 {
+        expect as_user("thief").with_login(reply).get("/me/seats").status() == 401
+      }
+    }
+
+    passwords = [first_password, "the thief's own", new_password]
+    expect passwords.map(password => try_login("bob", password).status()) == [401, 401, 200]
+  })
+}
+
+test "of two changes at once from the same password, just one is made" {
+  with_cooperative(_ => {
+    clients = [sign_up("ann"), log_in("ann")]
+    made = simulate(only: [], () => tasks.map_index(2, i => {
+      change_password(clients[i], first_password, "password of {i}").status() == 200
+    }))
+
+    expect made[0] != made[1]
+    for i in 0..2 {
+      expect (try_login("ann", "password of {i}").status() == 200) == made[i]
+    }
+  })
+}
+
+test "whatever fails, a password and its tokens end together, and stay ended if that was reported" {
+  set_time_limit(5m)
+  with_neighbors((coop, Neighbors { ann, bob, .. }) => {
+    (changed, was_reset) = simulate(
+      () => (
+        change_password(ann, first_password, new_password).end is :status(200),
+        reset_password(coop.office, "bob", new_password).end is :status(204),
+      )
+    )
+
+    for (name, earlier, was_reported) in [("ann", ann, changed), ("bob", bob, was_reset)] {
+      statuses = [
+        earlier.get("/me/seats").status(),
+        try_login(name, first_password).status(),
+        try_login(name, new_password).status(),
+      ]
+      expect statuses == [401, 401, 200] or (statuses == [200, 200, 401] and not was_reported)
+    }
+  })
+}
+
+test "no password appears in a reply, in the log or on the disk" {
+  with_neighbors((coop, Neighbors { ann, .. }) => {
+    since = checkpoint()
+    replies = [
+      change_password(ann, "a hush-hush guess", "hush-hush words"),
+      change_password(ann, first_password, "hush"),
+      ann.post("/me/password", `{"old_password":"hush-hush","new_password":hush}`),
+      reset_password(ann, "bob", "hush-hush words"),
+      reset_password(coop.office, "nobody", "hush-hush words"),
+      reset_password(coop.office, "office", "hush-hush words"),
+      reset_password(coop.office, "bob", "hush"),
+      reset_password(coop.office.with_header("idempotency-key", "key"), "bob", "hush-hush words"),
+      change_password(ann.with_header("idempotency-key", "key"), first_password, "hush-hush words"),
+    ]
+    expect replies.map(reply => reply.status()) == [403, 400, 400, 403, 404, 403, 400, 204, 200]
+    restart_with_office("office2", "hush")
+    restart_with_office("office2", "hush-hush words")
+
+    for secret in ["hush", first_password] {
+      expect not replies.any(reply => reply.contains(secret))
+      expect since.places_reached(secret).is_empty() and count_writes_containing(secret) == 0
+    }
+
+    expect since.was_logged("/me/password") and count_writes_containing("office2") > 0
   })
 }
