@@ -19,10 +19,10 @@ SPEC.md is silent on this. It says what the service does today.
 6. A question never ranks below one that has fewer supporters and has waited less.
 7. Only I give or withdraw my support, and only a board's delegates act on its inbox.
 8. Every question and answer is signed by the member who wrote it.
-9. An office that has been replaced can do nothing, and no start leaves the service without a working
-   office if it had one.
-10. Only I, by giving my password, or the office can change my password. After that, no earlier token
-    or password signs in as me.
+9. An office that has been replaced can do nothing, and no start leaves the service without a
+   working office if it had one.
+10. Only I, by giving my password, or the office can change my password. After that, no earlier
+    token or password signs in as me.
 11. Changing or resetting a password, or replacing the office, changes no seat, question, second,
     count or position.
 
@@ -58,6 +58,8 @@ SPEC.md is silent on this. It says what the service does today.
   that a request sets can't be the account's name.
 - Wrong old passwords are slowed after five. After ten, an account gets one try every 30 s, and 429
   in between, even with the right one.
+- Repeating a change of password that went through gets 401, since its token has ended, so log in
+  with the new one. Repeating a reset under the same `Idempotency-Key` gets 409 `already_done`.
 - A question has up to 1,000 characters, and an answer up to 8,000. Neither may be blank, nor may a
   board's name. A text of only invisible characters counts as blank.
 - One step combines 2 to 200 questions, or divides one into 2 to 20.

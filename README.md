@@ -20,7 +20,8 @@ To replace an office whose password is lost or has got out, start with a new nam
 shuts every earlier office for good: its tokens get 401, and logging in to it gets 403. Its boards,
 seats and limits stay, as does all that it wrote. If the name is taken or was used before, or the
 password is refused, the service starts with the office that it had, so check that you can log in as
-the new one.
+the new one. Then look over the seats and limits, and reset any member's password that the old
+office may have set, since those still work.
 
 `HOST` and `PORT` default to 127.0.0.1:8080, and `DATA`, the folder that it saves to, to `data`. On
 a network, put it behind a TLS proxy, set `STET_BEHIND_PROXY=https`, and list the names that it
@@ -145,6 +146,10 @@ paging and JSON, who may read, the quotas, the word changes, simultaneous reques
 disk faults. Counts, statuses, ranks and limits are also compared with a plain model over long random
 runs.
 
+Passwords and the replacing of the office are only tested, including under races and crashes, and
+against a model of who can sign in. The compiler does check which modules may set a password or
+shut an account, and that none reopens one or changes a role.
+
 Measured by hand with 5,000 growers, 25,000 questions and 150,000 seconds: it peaked at 120 MB and
 restarted in half a second. The slowest step, on one national question that combined them all, took
-80 ms.
+80 ms. With 300,000 accounts, a start that replaced the office took a second.
