@@ -1,16 +1,12 @@
 # Notes
 
 ## Open questions for the owner
-SPEC.md is silent on this. It says what the service does today.
-
-- **Whose are the parts when a combined question is divided?** Every part belongs to all of the
-  askers, so each of them waits for all of the parts. A delegate can thus give their own question
-  a popular one's supporters and wait, by combining the two and dividing them again. The history
-  shows it, but nothing stops it. Instead, a division could say which askers each part is for.
+None.
 
 ## Rules that must always hold
-1. I count once toward a question, however many paths carry my support to it.
-2. My question is marked answered only when all of its parts are.
+1. I count once toward a question, however many of my questions and seconds it carries, and by
+   however many paths.
+2. My question is marked answered just when all of its own parts are.
 3. My question never vanishes, and stays in my own list. Each part of it is answered, or I can see
    where it's waiting.
 4. Nobody rewrites my words or an answer. A change makes a new question, and the two point to each
@@ -25,6 +21,8 @@ SPEC.md is silent on this. It says what the service does today.
     token or password signs in as me.
 11. Changing or resetting a password, or replacing the office, changes no seat, question, second,
     count or position.
+12. No division leaves my question without a part. A part that's only for others is never in its
+    report, and gets no support from it.
 
 ## Other rules
 - Anyone can make an account, but it can do nothing until the office seats it on a board. The
@@ -34,14 +32,17 @@ SPEC.md is silent on this. It says what the service does today.
   a local board's delegates may ask and second there too.
 - A delegate isn't a supporter of what they reword, combine, divide or send, unless they second it.
 - Any question of a local board can be seconded until it's fully answered, even after it has been
-  replaced or sent up. The second counts toward all that came from it, and not toward its sources.
+  replaced or sent up. The second counts toward all that carry it, and not toward its sources.
 - An asker counts as a supporter. They can't second, edit or withdraw their own question.
 - Someone who loses their seat keeps their questions, and their seconds stand.
 - Only questions that are waiting in the same inbox can be combined.
+- A division with several faults is refused for the first of these: its body (400), the divided
+  question (404, 403, `not_waiting`), an unknown id in any part (404), `not_behind`, `left_out`,
+  and the quota.
 - A delegate of whichever board holds a question may answer it. An answer names its board, and is
   final.
-- In an inbox, one supporter is worth one day's wait. The wait runs from when the oldest question
-  behind an entry was asked.
+- In an inbox, one supporter is worth one day's wait. The wait runs from when the oldest original
+  that an entry is for was asked.
 - Of two questions with the same score, the one whose id was made first ranks higher.
 - An inbox is ranked live, so a question that moves while it's being paged may be missed or
   repeated. A gap in the ranks shows that, and a fresh read has it.
