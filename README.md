@@ -80,6 +80,7 @@ call "$ann" GET "/questions/$asked"
 | `GET /questions/:id` | members, its asker | Its report |
 | `GET /questions/:id/history` | members, its asker | Each later step, with the words that it changed |
 | `GET /questions/:id/ancestry` | members, its asker | Every question that it came from |
+| `GET /questions/:id/askers` | members, its asker | The questions that growers asked, which it's for |
 | `GET /me/questions` | signed in | A report on each question that you asked |
 | `GET /me/seconds` | members | A report on each that you seconded |
 

@@ -17,6 +17,7 @@ pub fn add_routes(edit router: http.Router<Text>) {
   router.read("GET /questions/:id", show)
   router.read("GET /questions/:id/history", list_history)
   router.read("GET /questions/:id/ancestry", list_ancestry)
+  router.read("GET /questions/:id/askers", list_originals)
   router.read("GET /me/questions", list_asked)
   router.read("GET /me/seconds", list_seconded)
 }
@@ -107,6 +108,21 @@ fn list_ancestry(
     access.permit_reading_question(state, caller, id)
     ancestors = reach(state.questions, stored(state.questions, id).sources, :to_sources)
     paging.of_ids(ancestors.keys(), wanted, ancestor => QuestionView(state, ancestor))
+  })
+}
+
+// Lists the originals that a question is for, oldest first.
+fn list_originals(
+  caller: SignedIn<Text>,
+  request: Request,
+  id: Str,
+  wanted: Wanted,
+) -> Page<QuestionView> {
+  database.read(request, state => {
+    access.permit_reading_question(state, caller, id)
+    originals = reach(state.questions, [id], :to_sources)
+      .filter(earlier => stored(state.questions, earlier).step is :asked)
+    paging.of_ids(originals.keys(), wanted, original => QuestionView(state, original))
   })
 }
 

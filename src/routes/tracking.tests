@@ -96,6 +96,21 @@ test "an asker sees how their own words were changed, overall and at each step" 
   })
 }
 
+test "a question's askers are the originals behind it, once each and oldest first" {
+  with_cooperative(coop => {
+    dee = coop.delegate("dee", coop.creek)
+    ids = ["A", "B", "C"].map(text => ask(dee, coop.creek, text))
+    parts = divide(dee, ids[0], ["A1", "A2"])
+    combined = created(combine(dee, [ids[2], parts[0], ids[1], parts[1]], "All"))
+
+    first = dee.get("/questions/{combined}/askers?limit=2")
+    rest = dee.get("/questions/{combined}/askers?from={first.text_at("next")}")
+    expect column(first, "items", "id") == ids[..2] and column(rest, "items", "text") == ["C"]
+    expect column(dee.get("/questions/{ids[0]}/askers"), "items", "id") == [ids[0]]
+    expect dee.get("/questions/nothing/askers").status() == 404
+  })
+}
+
 test "a question that's sent shows its own words and wait, and both ends of its link" {
   with_cooperative(coop => {
     (ann, dee) = (coop.grower("ann", coop.creek), coop.delegate("dee", coop.creek))
@@ -136,7 +151,7 @@ test "someone who loses their seat can follow only what they asked, and their se
     expect second(retrying, other).status() == 200
     expect coop.office.delete("/boards/{coop.creek}/seats/ann").status() == 204
 
-    for path in ["", "/history", "/ancestry"] {
+    for path in ["", "/history", "/ancestry", "/askers"] {
       expect ann.get("/questions/{own}{path}").status() == 200
       for id in [other, "nothing"] {
         expect refusal(ann.get("/questions/{id}{path}")) == "403 no_seat"
