@@ -37,7 +37,7 @@ pub spec fn is_end(questions: Questions, id: Str) -> Bool {
   questions.row(id)?.fate is some(:waiting | :answered(_))
 }
 
-spec data Steps { count: Int }
+pub spec data Steps { count: Int }
 
 // A path of links, which may be empty, leads from one question to the other.
 pub spec fn leads_to(questions: Questions, start: Str, end: Str, direction: Direction) -> Bool {
@@ -93,7 +93,7 @@ spec fn are_reachable(
   }
 }
 
-fn links(questions: Questions, id: Str, direction: Direction) -> List<QuestionId> {
+pub fn links(questions: Questions, id: Str, direction: Direction) -> List<QuestionId> {
   claim every next: Text {
     result.has(next) == is_linked(questions, id, next, direction)
   }

@@ -4,6 +4,7 @@ import server/saved_state { Tx }
 import server/store
 import ./blank { is_blank }
 import ./board { Board, BoardId, MemberId, Seat, office_role }
+import ./carrying { Shares }
 import ./lineage { lines_all_end, links_go_both_ways, only_grows }
 import ./question { Question, Questions, Signature, Step, sent_in_week }
 import ./support { Supports, askers_are_kept, backed_by, counts_are_right, only_makes_questions }
@@ -18,6 +19,7 @@ pub type State {
   pub boards: store.Table<BoardId, Board> = store.Table(),
   pub seats: store.Table<(BoardId, MemberId), Seat, store.InMemory, SeatIndexes> = store.Table(),
   pub questions: Questions = store.Table(),
+  pub shares: Shares = store.Table(),
   pub supports: Supports = store.Table(),
 }
 
@@ -46,7 +48,7 @@ pub State is saved_state.Stored {
   // This runs after every change, whichever route made it. If a rule is broken, nothing is saved.
   fn rules(before: State, after: State, edit tx: Tx) {
     // A new table won't compile until it's listed here.
-    State { boards, seats, questions, supports } = after
+    State { boards, seats, questions, supports, shares: _ } = after
 
     by_office = tx.role >= office_role
       or (boards.all_changes(before.boards, (_, _, _) => false)

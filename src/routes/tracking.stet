@@ -4,6 +4,7 @@ import json { Json }
 import server/http { Request, SignedIn }
 import server/verbs { Verbs }
 import ../access
+import ../carrying { carriers_of, originals_of }
 import ../lineage { reach }
 import ../progress { Status, is_fully_answered, parts_of }
 import ../question { QuestionId, stored }
@@ -75,7 +76,7 @@ fn show(caller: SignedIn<Text>, request: Request, id: Str, wanted: Wanted) -> Re
   })
 }
 
-// Lists every step that has been taken with a question, oldest first.
+// Lists every later question that carries this one, oldest first.
 fn list_history(
   caller: SignedIn<Text>,
   request: Request,
@@ -84,7 +85,7 @@ fn list_history(
 ) -> Page<Compared> {
   database.read(request, state => {
     access.permit_reading_question(state, caller, id)
-    line = reach(state.questions, [id], :to_successors)
+    line = carriers_of(state.questions, state.shares, [id])
     paging.of_ids(line.keys().filter(step => step != id), wanted, step => {
       // A combined question has other people's sources too.
       sources = stored(state.questions, step).sources
@@ -120,8 +121,7 @@ fn list_originals(
 ) -> Page<QuestionView> {
   database.read(request, state => {
     access.permit_reading_question(state, caller, id)
-    originals = reach(state.questions, [id], :to_sources)
-      .filter(earlier => stored(state.questions, earlier).step is :asked)
+    originals = originals_of(state.questions, state.shares, id)
     paging.of_ids(originals.keys(), wanted, original => QuestionView(state, original))
   })
 }

@@ -1,0 +1,106 @@
+// Which questions carry an earlier one, and so get its support and answer to it. A question carries
+// itself and all that its sources do, except that a part for only some askers has a share of those.
+// Carrying doesn't chain: if B carries A and C carries B, C may still be only for others.
+import server/store
+import ./lineage { Steps, is_end, is_linked, links, links_go_both_ways, only_grows }
+import ./question { QuestionId, Questions, stored }
+
+// The earlier questions that a part carries. It's settled when the part is made.
+pub data Share { carried: Set<QuestionId> }
+
+// A part that's for everyone has no row. These are apart from the questions, which each second
+// rewrites, because one may have thousands of ids.
+pub type Shares = store.Table<QuestionId, Frozen<Share>>
+
+// If a source of this question carries `earlier`, then so does the question.
+pub spec fn admits(shares: Shares, id: Str, earlier: Str) -> Bool {
+  share = shares.row(id) else return true
+  share.carried.has(earlier)
+}
+
+pub spec fn carries(questions: Questions, shares: Shares, later: Str, earlier: Str) -> Bool {
+  opaque
+  any steps: Steps {
+    carries_within(questions, shares, later, earlier, steps.count)
+  }
+}
+
+spec fn carries_within(
+  questions: Questions,
+  shares: Shares,
+  later: Str,
+  earlier: Str,
+  steps: Int,
+) -> Bool {
+  decreases max(steps, 0)
+
+  later == earlier
+    or (steps > 0 and admits(shares, later, earlier) and any source: Text {
+      is_linked(questions, later, source, :to_sources)
+        and carries_within(questions, shares, source, earlier, steps - 1)
+    })
+}
+
+// Each share is a stored question's, and steps lead to that from everything in the share.
+pub spec fn shares_are_carried(questions: Questions, shares: Shares) -> Bool {
+  every id: Text {
+    if shares.row(id) is some(share) {
+      questions.row(id) is not none and every earlier: Text {
+        if share.carried.has(earlier) { carries(questions, shares, id, earlier) }
+      }
+    }
+  }
+}
+
+// What the walks below rely on.
+pub spec fn is_sound(questions: Questions, shares: Shares) -> Bool {
+  links_go_both_ways(questions) and shares_are_carried(questions, shares)
+}
+
+// Every question that carries any of `starts`. Each is visited once.
+pub fn carriers_of(questions: Questions, shares: Shares, starts: [QuestionId]) -> Set<QuestionId> {
+  claim if is_sound(questions, shares) {
+    every id: Text {
+      result.has(id) == any start in starts { carries(questions, shares, id, start) }
+    }
+  }
+
+  wanted = Set.of(starts)
+  var found = copy wanted, pending = copy starts
+  while pending.pop() is some(id) {
+    for next in links(questions, id, :to_successors) {
+      if shares.get(next) is some(share) and not share.carried.has_any(wanted) { continue }
+      if found.add(next) { pending.push(next) }
+    }
+  }
+
+  found
+}
+
+// Every question that any of `ids` carries. The walk stops at a share, which has the rest.
+pub fn carried_by(questions: Questions, shares: Shares, ids: [QuestionId]) -> Set<QuestionId> {
+  claim if is_sound(questions, shares) {
+    every earlier: Text {
+      result.has(earlier) == any id in ids { carries(questions, shares, id, earlier) }
+    }
+  }
+
+  var walked = Set.of(ids), in_shares = Set<QuestionId>(), pending = copy ids
+  while pending.pop() is some(id) {
+    if shares.get(id) is some(share) {
+      in_shares.add_all(share.carried)
+      continue
+    }
+
+    for source in links(questions, id, :to_sources) {
+      if walked.add(source) { pending.push(source) }
+    }
+  }
+
+  walked.union(in_shares)
+}
+
+// The questions that members asked, which this one is for. Those are the ones that it carries.
+pub fn originals_of(questions: Questions, shares: Shares, id: Str) -> Set<QuestionId> {
+  carried_by(questions, shares, [id]).filter(earlier => stored(questions, earlier).step is :asked)
+}
