@@ -36,7 +36,7 @@ pub fn ask(edit state: State, edit tx: Tx, board: Str, text: NewQuestionText) ->
 pub fn second(edit state: State, tx: Tx, id: Str) {
   _ = access.sign_as_grower(state, tx, error.found(state.questions.get(id)).board)
   if has_seconded(state, tx.user_id, id) { return }
-  if parts_of(state.questions, id).status() is :answered {
+  if parts_of(state.questions, state.shares, id).status() is :answered {
     fail error.conflict("that question has been answered", code: "already_answered")
   }
 

@@ -1,6 +1,8 @@
 // Which questions carry an earlier one, and so get its support and answer to it. A question carries
 // itself and all that its sources do, except that a part for only some askers has a share of those.
 // Carrying doesn't chain: if B carries A and C carries B, C may still be only for others.
+part proofs/carried
+
 import server/store
 import ./lineage { Steps, is_end, is_linked, links, links_go_both_ways, only_grows }
 import ./question { QuestionId, Questions, stored }
@@ -55,6 +57,17 @@ pub spec fn shares_are_carried(questions: Questions, shares: Shares) -> Bool {
 // What the walks below rely on.
 pub spec fn is_sound(questions: Questions, shares: Shares) -> Bool {
   links_go_both_ways(questions) and shares_are_carried(questions, shares)
+}
+
+// Every question has a part: one that carries it, and is waiting or answered.
+pub spec fn lines_all_end(questions: Questions, shares: Shares) -> Bool {
+  every id: Text {
+    if questions.row(id) is not none {
+      any end: Text {
+        carries(questions, shares, end, id) and is_end(questions, end)
+      }
+    }
+  }
 }
 
 // Every question that carries any of `starts`. Each is visited once.

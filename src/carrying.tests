@@ -1,3 +1,4 @@
+import ./progress { parts_of }
 import ./question { Fate, Question, Signature }
 
 // A and B were combined as "both", which was divided into "for A" and "for all". Then "for A" was
@@ -49,4 +50,10 @@ test "a walk from two questions finds what the walks from each do" {
     == carried_by(questions, shares, [one]).union(carried_by(questions, shares, [other]))
   expect carriers_of(questions, shares, [one, other])
     == carriers_of(questions, shares, [one]).union(carriers_of(questions, shares, [other]))
+}
+
+test "a question's parts are only those that carry it" {
+  (questions, shares) = divided_bundle()
+  expect parts_of(questions, shares, "A").waiting.sorted() == ["for all", "reworded"]
+  expect parts_of(questions, shares, "B").waiting == ["for all"]
 }

@@ -158,10 +158,11 @@ fn expect_allowed(before: State, after: State, take tx: Tx) {
   expect tx.broken_rule is none
 }
 
-fn expect_same(questions: question.Questions, model: Model) {
+fn expect_same(state: State, model: Model) {
+  State { questions, shares, .. } = state
   for at, entry in model.entries {
     expect stored(questions, entry.id).supporters == model.supporters(entry)
-    parts = parts_of(questions, entry.id)
+    parts = parts_of(questions, shares, entry.id)
     expect parts.status() == model.status(at)
     expect (parts.answered + parts.waiting).sorted() == model.parts(at).map(part => part.id)
   }
@@ -192,7 +193,7 @@ test "supporters, statuses, positions and limits agree with the model" (seed: u3
       }
     }
 
-    expect_same(state.questions, model)
+    expect_same(state, model)
   }
 }
 

@@ -22,17 +22,6 @@ pub spec fn links_go_both_ways(questions: Questions) -> Bool {
   }
 }
 
-// Every question has a part: one that it has become, or itself, which is waiting or answered.
-pub spec fn lines_all_end(questions: Questions) -> Bool {
-  every id: Text {
-    if questions.row(id) is not none {
-      any end: Text {
-        leads_to(questions, id, end, :to_successors) and is_end(questions, end)
-      }
-    }
-  }
-}
-
 pub spec fn is_end(questions: Questions, id: Str) -> Bool {
   questions.row(id)?.fate is some(:waiting | :answered(_))
 }

@@ -1,11 +1,13 @@
 // How far a question is from being answered. This is worked out from its parts each time and never
 // stored, so it can't fall out of step with them.
-import ./lineage { is_end, leads_to, lines_all_end, reach }
+import ./carrying { Shares, carriers_of, carries, is_sound, lines_all_end }
+import ./lineage { is_end }
 import ./question { QuestionId, Questions, stored }
 
 pub type Status = unanswered | partly_answered | answered
 
-// A question's parts are the ends of its line: itself, until a delegate makes others out of it.
+// A question's parts are the ends of its line, which is all that carry it. So it's its own part,
+// until a delegate makes others out of it.
 pub data Parts { answered: List<QuestionId> = [], waiting: List<QuestionId> = [] }
 
 spec fn is_waiting(questions: Questions, id: Str) -> Bool {
@@ -16,16 +18,16 @@ spec fn has_answer(questions: Questions, id: Str) -> Bool {
   questions.row(id)?.fate is some(:answered(_))
 }
 
-pub spec fn is_fully_answered(questions: Questions, id: Str) -> Bool {
+pub spec fn is_fully_answered(questions: Questions, shares: Shares, id: Str) -> Bool {
   every part: Text {
-    if leads_to(questions, id, part, :to_successors) and is_end(questions, part) {
+    if carries(questions, shares, part, id) and is_end(questions, part) {
       has_answer(questions, part)
     }
   }
 }
 
-pub fn parts_of(questions: Questions, id: Str) -> Parts {
-  spec line = reach(questions, [id], :to_successors)
+pub fn parts_of(questions: Questions, shares: Shares, id: Str) -> Parts {
+  spec line = carriers_of(questions, shares, [id])
   claim every part: Text {
     result.waiting.has(part) == (line.has(part) and is_waiting(questions, part))
   }
@@ -39,15 +41,19 @@ pub fn parts_of(questions: Questions, id: Str) -> Parts {
     == ((any part in line { has_answer(questions, part) })
       and not any part in line { is_waiting(questions, part) })
 
-  claim result.waiting.is_empty() == is_fully_answered(questions, id)
+  claim if is_sound(questions, shares) {
+    result.waiting.is_empty() == is_fully_answered(questions, shares, id)
+  }
 
   // No question is left with nothing to show for it.
-  claim if lines_all_end(questions) and questions.row(id) is not none {
+  claim if is_sound(questions, shares)
+      and lines_all_end(questions, shares)
+      and questions.row(id) is not none {
     result.answered.size + result.waiting.size > 0
   }
 
   var parts = Parts {}
-  for descendant in reach(questions, [id], :to_successors) {
+  for descendant in carriers_of(questions, shares, [id]) {
     match stored(questions, descendant).fate {
       :waiting => parts.waiting.push(descendant)
       :answered(_) => parts.answered.push(descendant)
@@ -55,8 +61,8 @@ pub fn parts_of(questions: Questions, id: Str) -> Parts {
     }
   }
 
-  prove if parts.waiting.first() is some(part) {
-    leads_to(questions, id, part, :to_successors) and is_waiting(questions, part)
+  prove if is_sound(questions, shares) and parts.waiting.first() is some(part) {
+    carries(questions, shares, part, id) and is_waiting(questions, part)
   }
 
   parts

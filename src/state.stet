@@ -4,8 +4,8 @@ import server/saved_state { Tx }
 import server/store
 import ./blank { is_blank }
 import ./board { Board, BoardId, MemberId, Seat, office_role }
-import ./carrying { Shares }
-import ./lineage { lines_all_end, links_go_both_ways, only_grows }
+import ./carrying { Shares, is_sound, leaves_nobody_out, lines_all_end, shares_only_grow }
+import ./lineage { only_grows }
 import ./question { Question, Questions, Signature, Step, sent_in_week }
 import ./support { Supports, askers_are_kept, backed_by, counts_are_right, only_makes_questions }
 
@@ -32,8 +32,8 @@ pub fn State.board(self, id: Str) -> Board {
 
 // What's true of all the rows together, in every state that the server can reach.
 pub spec fn State.is_valid(self) -> Bool {
-  links_go_both_ways(@questions)
-    and lines_all_end(@questions)
+  is_sound(@questions, @shares)
+    and lines_all_end(@questions, @shares)
     and askers_are_kept(@questions, @supports)
     and counts_are_right(@questions, @supports)
 }
@@ -48,7 +48,7 @@ pub State is saved_state.Stored {
   // This runs after every change, whichever route made it. If a rule is broken, nothing is saved.
   fn rules(before: State, after: State, edit tx: Tx) {
     // A new table won't compile until it's listed here.
-    State { boards, seats, questions, supports, shares: _ } = after
+    State { boards, seats, questions, supports, shares } = after
 
     by_office = tx.role >= office_role
       or (boards.all_changes(before.boards, (_, _, _) => false)
@@ -176,13 +176,21 @@ pub State is saved_state.Stored {
     // Every change keeps the whole state valid. These lines are only proved, and never run.
     if not tx.skips_proof {
       proved require only_grows(before.questions, questions)
+      proved require if before.is_valid() {
+        shares_only_grow(before.questions, before.shares, questions, shares)
+      }
+
+      proved require if before.is_valid() {
+        leaves_nobody_out(before.questions, before.shares, questions, shares)
+      }
+
       proved require if before.is_valid() { askers_are_kept(questions, supports) }
       spec only_makes =
         only_makes_questions(before.questions, before.supports, questions, supports, tx.user_id)
       proved require if before.is_valid() { only_makes or counts_are_right(questions, supports) }
       prove if before.is_valid() { after.is_valid() } by {
         lineage.growth_keeps_links(before.questions, questions)
-        lineage.growth_keeps_ends(before.questions, questions)
+        carrying.growth_keeps_ends(before.questions, before.shares, questions, shares)
         if only_makes {
           support.making_keeps_counts(
             before.questions, before.supports, questions, supports, tx.user_id,

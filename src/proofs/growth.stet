@@ -27,26 +27,6 @@ pub proof fn growth_keeps_links(before: Questions, after: Questions) {
   claim links_go_both_ways(after)
 }
 
-pub proof fn growth_keeps_ends(before: Questions, after: Questions) {
-  require only_grows(before, after), lines_all_end(before)
-  claim lines_all_end(after)
-
-  prove every id: Text {
-    every end: Text {
-      if leads_to(before, id, end, :to_successors) and is_end(before, end) {
-        any part: Text {
-          leads_to(after, id, part, :to_successors) and is_end(after, part)
-        }
-      }
-    }
-  } by {
-    path_is_kept(before, after, id, end, :to_successors)
-    if after.row(end)?.fate is some(:became(successors)) {
-      add_last_link(after, id, end, successors[0], :to_successors)
-    }
-  }
-}
-
 // A question's ancestry is all stored, and never changes.
 pub proof fn growth_keeps_ancestry(before: Questions, after: Questions, id: Str, origin: Str) {
   require only_grows(before, after), links_go_both_ways(before), before.row(id) is not none

@@ -50,16 +50,16 @@ const first_parts = Wanted { limit: 5 }
 fn Report.new(state: State, id: Str, wanted: Wanted) -> Report {
   // A report says `answered` just when every part has an answer.
   claim if state.is_valid() {
-    (result.status is :answered) == is_fully_answered(state.questions, id)
+    (result.status is :answered) == is_fully_answered(state.questions, state.shares, id)
   }
 
   claim if state.is_valid() {
-    (result.parts_waiting == 0) == is_fully_answered(state.questions, id)
+    (result.parts_waiting == 0) == is_fully_answered(state.questions, state.shares, id)
   }
 
   claim if state.is_valid() { result.parts_answered + result.parts_waiting > 0 }
 
-  parts = parts_of(state.questions, id)
+  parts = parts_of(state.questions, state.shares, id)
   Report {
     question: QuestionView(state, id),
     status: parts.status(),
