@@ -40,14 +40,14 @@ pub fn second(edit state: State, tx: Tx, id: Str) {
     fail error.conflict("that question has been answered", code: "already_answered")
   }
 
-  support.add_second(edit state.questions, edit state.supports, id, tx.user_id)
+  support.add_second(edit state.questions, state.shares, edit state.supports, id, tx.user_id)
 }
 
 // Withdrawing a second that wasn't given changes nothing.
 pub fn withdraw_second(edit state: State, tx: Tx, id: Str) {
   _ = access.sign_as_grower(state, tx, error.found(state.questions.get(id)).board)
   if not has_seconded(state, tx.user_id, id) { return }
-  support.remove_second(edit state.questions, edit state.supports, id, tx.user_id)
+  support.remove_second(edit state.questions, state.shares, edit state.supports, id, tx.user_id)
 }
 
 // Fails for the question's asker, whose support is neither added to nor withdrawn.

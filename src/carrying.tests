@@ -1,5 +1,6 @@
 import ./progress { parts_of }
-import ./question { Fate, Question, Signature }
+import ./question { Fate, Question, Signature, stored }
+import ./support { Supports }
 
 // A and B were combined as "both", which was divided into "for A" and "for all". Then "for A" was
 // reworded.
@@ -56,4 +57,15 @@ test "a question's parts are only those that carry it" {
   (questions, shares) = divided_bundle()
   expect parts_of(questions, shares, "A").waiting.sorted() == ["for all", "reworded"]
   expect parts_of(questions, shares, "B").waiting == ["for all"]
+}
+
+test "a second counts only toward the questions that carry it" {
+  var (questions, shares) = divided_bundle(), supports: Supports = store.Table()
+  support.add_second(edit questions, shares, edit supports, "B", "eve")
+  expect ["for all", "reworded"].map(id => stored(questions, id).supporters) == [2, 1]
+  expect support.count_supporters(questions, shares, supports, ["reworded"]) == 0
+
+  support.add_second(edit questions, shares, edit supports, "both", "eve")
+  expect ["for all", "reworded"].map(id => stored(questions, id).supporters) == [2, 2]
+  expect support.count_supporters(questions, shares, supports, ["reworded"]) == 1
 }

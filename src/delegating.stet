@@ -5,12 +5,13 @@ import server/saved_state { Tx }
 import ./access
 import ./blank { is_blank }
 import ./board { no_board_above }
+import ./carrying { is_sound }
 import ./question {
   Answer, NewAnswerText, NewQuestionText, Question, QuestionId, QuestionText, Questions, Signature,
   Step, sent_in_week, stored,
 }
 import ./state { State }
-import ./support { supporters_of }
+import ./support { backers, count_supporters }
 import ./week { week_of }
 
 // This only keeps one account from filling the store.
@@ -111,7 +112,10 @@ fn derive(
   signature: Signature,
   text: QuestionText,
 ) -> Question {
-  claim result.supporters == supporters_of(state.questions, state.supports, sources).size
+  claim if is_sound(state.questions, state.shares) {
+    result.supporters == backers(state.questions, state.shares, state.supports, sources).size()
+  }
+
   claim every id in sources {
     result.first_asked <= stored(state.questions, id).first_asked
   }
@@ -124,7 +128,7 @@ fn derive(
     sources,
     signature,
     first_asked: waits.min() else panic("every step has a source"),
-    supporters: supporters_of(state.questions, state.supports, sources).size,
+    supporters: count_supporters(state.questions, state.shares, state.supports, sources),
   }
 }
 

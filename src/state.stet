@@ -35,7 +35,7 @@ pub spec fn State.is_valid(self) -> Bool {
   is_sound(@questions, @shares)
     and lines_all_end(@questions, @shares)
     and askers_are_kept(@questions, @supports)
-    and counts_are_right(@questions, @supports)
+    and counts_are_right(@questions, @shares, @supports)
 }
 
 pub proof fn new_state_is_valid() { claim State {}.is_valid() }
@@ -185,15 +185,20 @@ pub State is saved_state.Stored {
       }
 
       proved require if before.is_valid() { askers_are_kept(questions, supports) }
-      spec only_makes =
-        only_makes_questions(before.questions, before.supports, questions, supports, tx.user_id)
-      proved require if before.is_valid() { only_makes or counts_are_right(questions, supports) }
+      spec only_makes = only_makes_questions(
+        before.questions, before.shares, before.supports, questions, shares, supports, tx.user_id,
+      )
+      proved require if before.is_valid() {
+        only_makes or counts_are_right(questions, shares, supports)
+      }
+
       prove if before.is_valid() { after.is_valid() } by {
         lineage.growth_keeps_links(before.questions, questions)
         carrying.growth_keeps_ends(before.questions, before.shares, questions, shares)
         if only_makes {
           support.making_keeps_counts(
-            before.questions, before.supports, questions, supports, tx.user_id,
+            before.questions, before.shares, before.supports, questions, shares, supports,
+            tx.user_id,
           )
         }
       }
@@ -287,8 +292,8 @@ fn is_within_limit(state: State, sent: Question) -> Bool {
 fn counts_follow(before: State, after: State, member: Str) -> Bool {
   var had = Set<Text>(), has = Set<Text>()
   if not after.supports.all_changes(before.supports, (_, _, now) => now is some(:asked)) {
-    had = backed_by(before.questions, before.supports, member)
-    has = backed_by(after.questions, after.supports, member)
+    had = backed_by(before.questions, before.shares, before.supports, member)
+    has = backed_by(after.questions, after.shares, after.supports, member)
   }
 
   must_move = had.difference(has).union(has.difference(had))

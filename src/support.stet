@@ -1,10 +1,11 @@
-// Who stands behind a question. Support flows from a question to all that come from it, even if it
+// Who stands behind a question. Support flows from a question to all that carry it, even if it
 // was given after they were made.
 part proofs/counts
 
 import server/store
 import ./board { MemberId }
-import ./lineage { leads_to, links_go_both_ways, only_grows, reach }
+import ./carrying { Shares, carried_by, carriers_of, carries, grows_soundly, is_sound }
+import ./lineage { only_grows }
 import ./question { Question, QuestionId, Questions }
 
 pub type Support = asked | seconded
@@ -51,67 +52,98 @@ pub proof fn own_list_is_whole(
   claim asked_by(supports, question.signature.member).keys().has((id, question.signature.member))
 }
 
-// The grower asked or seconded this question, or one that it came from.
-pub spec fn backs(questions: Questions, supports: Supports, grower: Str, id: Str) -> Bool {
+// The grower asked or seconded this question, or one that it carries.
+pub spec fn backs(
+  questions: Questions,
+  shares: Shares,
+  supports: Supports,
+  grower: Str,
+  id: Str,
+) -> Bool {
   any origin: Text {
-    leads_to(questions, id, origin, :to_sources) and supports.row((origin, grower)) is not none
+    carries(questions, shares, id, origin) and supports.row((origin, grower)) is not none
   }
 }
 
 // The growers who back any of these questions. It's a set, so each is in it once.
 pub spec fn backers(
   questions: Questions,
+  shares: Shares,
   supports: Supports,
   ids: [QuestionId],
 ) -> SpecSet<MemberId> {
   opaque
 
   claim every grower: Text {
-    result.has(grower) == any id in ids { backs(questions, supports, grower, id) }
+    result.has(grower) == any id in ids { backs(questions, shares, supports, grower, id) }
   }
 
   SpecSet.of(supports.contents().keys().map(key => key.1))
-    .filter(grower => any id in ids { backs(questions, supports, grower, id) })
+    .filter(grower => any id in ids { backs(questions, shares, supports, grower, id) })
+}
+
+// The growers who asked or seconded one of these very questions.
+pub spec fn direct_backers(supports: Supports, ids: Set<QuestionId>) -> SpecSet<MemberId> {
+  opaque
+
+  claim every grower: Text {
+    result.has(grower) == any id in ids { supports.row((id, grower)) is not none }
+  }
+
+  SpecSet.of(supports.contents().keys().map(key => key.1))
+    .filter(grower => any id in ids { supports.row((id, grower)) is not none })
 }
 
 // Each stored count is the number of growers who back its question, and no support is for a
 // question that isn't stored.
-pub spec fn counts_are_right(questions: Questions, supports: Supports) -> Bool {
+pub spec fn counts_are_right(questions: Questions, shares: Shares, supports: Supports) -> Bool {
   every id: Text {
     if questions.row(id) is some(question) {
-      question.supporters == backers(questions, supports, [id]).size()
+      question.supporters == backers(questions, shares, supports, [id]).size()
     } else {
       every grower: Text { supports.row((id, grower)) is none }
     }
   }
 }
 
-// The growers who asked or seconded any of these questions, or any question that they came from.
-pub fn supporters_of(questions: Questions, supports: Supports, ids: [QuestionId]) -> Set<MemberId> {
-  spec ancestry = reach(questions, ids, :to_sources)
-  claim every grower: Text {
-    result.has(grower) == any id in ancestry { supports.row((id, grower)) is not none }
+// How many growers asked or seconded anything that one of these questions carries.
+pub fn count_supporters(
+  questions: Questions,
+  shares: Shares,
+  supports: Supports,
+  ids: [QuestionId],
+) -> Size {
+  claim if is_sound(questions, shares) {
+    result == backers(questions, shares, supports, ids).size()
   }
 
-  claim result.size == backers(questions, supports, ids).size() by {
-    prove every grower: Text {
-      result.has(grower) == backers(questions, supports, ids).has(grower)
-    }
-
-    prove SpecSet.of(result.keys()) == backers(questions, supports, ids)
+  carried = carried_by(questions, shares, ids)
+  prove if is_sound(questions, shares) {
+    direct_backers(supports, carried) == backers(questions, shares, supports, ids)
   }
+
+  count_direct_supporters(supports, carried)
+}
+
+pub fn count_direct_supporters(supports: Supports, ids: Set<QuestionId>) -> Size {
+  claim result == direct_backers(supports, ids).size()
 
   var growers = Set<MemberId>()
-  ancestors = reach(questions, ids, :to_sources).keys()
-  for at, ancestor in ancestors {
+  listed = ids.keys()
+  for at, id in listed {
     invariant every grower: Text {
-      growers.has(grower) == any id in ancestors[..at] { supports.row((id, grower)) is not none }
+      growers.has(grower) == any key in listed[..at] { supports.row((key, grower)) is not none }
     }
 
-    growers.extend(direct_supporters(supports, ancestor))
+    growers.extend(direct_supporters(supports, id))
   }
 
-  growers
+  prove every grower: Text {
+    growers.has(grower) == direct_backers(supports, ids).has(grower)
+  }
+
+  prove SpecSet.of(growers.keys()) == direct_backers(supports, ids)
+  growers.size
 }
 
 fn direct_supporters(supports: Supports, id: Str) -> List<MemberId> {
@@ -123,46 +155,60 @@ fn direct_supporters(supports: Supports, id: Str) -> List<MemberId> {
 }
 
 // Adds a grower's second, and counts them wherever it's the first of their support to arrive.
-pub fn add_second(edit questions: Questions, edit supports: Supports, id: Str, grower: Str) {
+pub fn add_second(
+  edit questions: Questions,
+  shares: Shares,
+  edit supports: Supports,
+  id: Str,
+  grower: Str,
+) {
   proved require questions.row(id) is not none
-  claim if links_go_both_ways(old questions) and counts_are_right(old questions, old supports) {
-    counts_are_right(questions, supports)
+  claim if is_sound(old questions, shares)
+      and counts_are_right(old questions, shares, old supports) {
+    counts_are_right(questions, shares, supports)
   }
 
-  gained = not_supported(questions, supports, id, grower)
+  gained = not_supported(questions, shares, supports, id, grower)
   adjust_counts(edit questions, gained, 1)
   supports.insert((id, grower), :seconded)
   prove every key: Text {
-    if links_go_both_ways(old questions)
-        and counts_are_right(old questions, old supports)
+    if is_sound(old questions, shares)
+        and counts_are_right(old questions, shares, old supports)
         and questions.row(key) is some(question) {
-      question.supporters == backers(questions, supports, [key]).size()
+      question.supporters == backers(questions, shares, supports, [key]).size()
     }
   } by {
-    one_more_backer(old questions, old supports, supports, id, grower, key)
-    growth_keeps_backers(old questions, questions, supports, key)
+    one_more_backer(old questions, shares, old supports, supports, id, grower, key)
+    growth_keeps_backers(old questions, questions, shares, supports, key)
   }
 }
 
 // Removes a grower's second, and stops counting them wherever no other support of theirs arrives.
-pub fn remove_second(edit questions: Questions, edit supports: Supports, id: Str, grower: Str) {
+pub fn remove_second(
+  edit questions: Questions,
+  shares: Shares,
+  edit supports: Supports,
+  id: Str,
+  grower: Str,
+) {
   proved require supports.row((id, grower)) is not none
-  claim if links_go_both_ways(old questions) and counts_are_right(old questions, old supports) {
-    counts_are_right(questions, supports)
+  claim if is_sound(old questions, shares)
+      and counts_are_right(old questions, shares, old supports) {
+    counts_are_right(questions, shares, supports)
   }
 
   supports.remove((id, grower))
-  lost = not_supported(questions, supports, id, grower)
+  lost = not_supported(questions, shares, supports, id, grower)
   adjust_counts(edit questions, lost, -1)
   prove every key: Text {
-    if links_go_both_ways(old questions)
-        and counts_are_right(old questions, old supports)
+    if is_sound(old questions, shares)
+        and counts_are_right(old questions, shares, old supports)
         and questions.row(key) is some(question) {
-      question.supporters == backers(questions, supports, [key]).size()
+      question.supporters == backers(questions, shares, supports, [key]).size()
     }
   } by {
-    one_more_backer(old questions, supports, old supports, id, grower, key)
-    growth_keeps_backers(old questions, questions, supports, key)
+    one_more_backer(old questions, shares, supports, old supports, id, grower, key)
+    growth_keeps_backers(old questions, questions, shares, supports, key)
   }
 }
 
@@ -183,45 +229,39 @@ spec fn is_adjusted(was: Question?, now: Question?, change: Int) -> Bool {
     and later == Question { ..earlier, supporters: later.supporters }
 }
 
-// Of this question and all that came from it, those that the grower's support doesn't reach.
+// Of the questions that carry this one, those that the grower's support doesn't reach.
 fn not_supported(
   questions: Questions,
+  shares: Shares,
   supports: Supports,
   id: Str,
   grower: Str,
 ) -> Set<QuestionId> {
-  claim if links_go_both_ways(questions) {
+  claim if is_sound(questions, shares) {
     every key: Text {
       result.has(key)
-        == (leads_to(questions, key, id, :to_sources)
-          and not backs(questions, supports, grower, key))
+        == (carries(questions, shares, key, id)
+          and not backs(questions, shares, supports, grower, key))
     }
-  } by {
-    lineage.paths_go_both_ways(questions)
   }
 
-  reach(questions, [id], :to_successors).difference(backed_by(questions, supports, grower))
+  carriers_of(questions, shares, [id]).difference(backed_by(questions, shares, supports, grower))
 }
 
 // Every question that the grower's support reaches.
-pub fn backed_by(questions: Questions, supports: Supports, grower: Str) -> Set<QuestionId> {
-  claim if links_go_both_ways(questions) {
-    every id: Text { result.has(id) == backs(questions, supports, grower, id) }
-  }
-
-  origins = directly_supported(supports, grower)
-  prove if links_go_both_ways(questions) {
+pub fn backed_by(
+  questions: Questions,
+  shares: Shares,
+  supports: Supports,
+  grower: Str,
+) -> Set<QuestionId> {
+  claim if is_sound(questions, shares) {
     every id: Text {
-      every origin: Text {
-        leads_to(questions, origin, id, :to_successors)
-          == leads_to(questions, id, origin, :to_sources)
-      }
+      result.has(id) == backs(questions, shares, supports, grower, id)
     }
-  } by {
-    lineage.paths_go_both_ways(questions)
   }
 
-  reach(questions, origins, :to_successors)
+  carriers_of(questions, shares, directly_supported(supports, grower))
 }
 
 fn directly_supported(supports: Supports, grower: Str) -> List<QuestionId> {

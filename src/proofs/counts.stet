@@ -2,11 +2,13 @@
 part of support
 
 // A change that only makes questions, and starts each with the right count. One that's asked has
-// just its asker, and any other has those who backed its sources.
+// just its asker, one with a share has those behind that, and any other has its sources' backers.
 pub spec fn only_makes_questions(
   before: Questions,
+  shared: Shares,
   had: Supports,
   after: Questions,
+  shares: Shares,
   has: Supports,
   asker: Str,
 ) -> Bool {
@@ -19,7 +21,11 @@ pub spec fn only_makes_questions(
       (every grower: Text { has.row((id, grower)) == had.row((id, grower)) })
         and match (before.row(id), after.row(id)) {
           (some(was), some(now)) => now.supporters == was.supporters
-          (none, some(new)) => new.supporters == backers(before, had, new.sources).size()
+          (none, some(new)) => if shares.row(id) is some(share) {
+            new.supporters == direct_backers(had, share.carried).size()
+          } else {
+            new.supporters == backers(before, shared, had, new.sources).size()
+          }
           (_, none) => true
         }
     }
@@ -28,42 +34,50 @@ pub spec fn only_makes_questions(
 
 pub proof fn making_keeps_counts(
   before: Questions,
+  shared: Shares,
   had: Supports,
   after: Questions,
+  shares: Shares,
   has: Supports,
   asker: Str,
 ) {
-  require links_go_both_ways(before), counts_are_right(before, had)
-  require only_grows(before, after), only_makes_questions(before, had, after, has, asker)
-  claim counts_are_right(after, has)
+  require grows_soundly(before, shared, after, shares), counts_are_right(before, shared, had)
+  require only_makes_questions(before, shared, had, after, shares, has, asker)
+  claim counts_are_right(after, shares, has)
 
   prove every id: Text {
     every grower: Text {
       if before.row(id) is not none {
-        backs(after, has, grower, id) == backs(before, had, grower, id)
+        backs(after, shares, has, grower, id) == backs(before, shared, had, grower, id)
       }
     }
   } by {
     prove every origin: Text {
-      leads_to(after, id, origin, :to_sources) == leads_to(before, id, origin, :to_sources)
-        and (not leads_to(after, id, origin, :to_sources)
+      carries(after, shares, id, origin) == carries(before, shared, id, origin)
+        and (not carries(after, shares, id, origin)
           or has.row((origin, grower)) == had.row((origin, grower)))
     } by {
-      lineage.growth_keeps_ancestry(before, after, id, origin)
+      carrying.growth_keeps_carried(before, shared, after, shares, id, origin)
     }
   }
 
   prove every id: Text {
-    if after.row(id) is some(question) { question.supporters == backers(after, has, [id]).size() }
+    if after.row(id) is some(question) {
+      question.supporters == backers(after, shares, has, [id]).size()
+    }
   } by {
     if before.row(id) is not none {
-      prove backers(after, has, [id]) == backers(before, had, [id])
+      prove backers(after, shares, has, [id]) == backers(before, shared, had, [id])
+    } else if shares.row(id) is some(share)
+        and after.row(id) is some(new)
+        and new.sources.size > 0 {
+      prove backers(after, shares, has, [id]) == direct_backers(had, share.carried)
     } else if after.row(id) is some(new) {
-      backing_is_inherited(after, has, id, new)
+      backing_is_inherited(after, shares, has, id, new)
       if new.sources.is_empty() {
-        prove backers(after, has, [id]) == SpecSet<MemberId>().with_key(asker)
+        prove backers(after, shares, has, [id]) == SpecSet<MemberId>().with_key(asker)
       } else {
-        prove backers(after, has, [id]) == backers(before, had, new.sources)
+        prove backers(after, shares, has, [id]) == backers(before, shared, had, new.sources)
       }
     }
   }
@@ -71,23 +85,25 @@ pub proof fn making_keeps_counts(
 
 proof fn backing_is_inherited(
   questions: Questions,
+  shares: Shares,
   supports: Supports,
   id: Str,
   question: Question,
 ) {
   require questions.row(id) is some(row) and row.sources == question.sources
+  require shares.row(id) is none or question.sources.is_empty()
   claim every grower: Text {
-    backs(questions, supports, grower, id)
+    backs(questions, shares, supports, grower, id)
       == (supports.row((id, grower)) is not none
-        or any source in question.sources { backs(questions, supports, grower, source) })
+        or any source in question.sources { backs(questions, shares, supports, grower, source) })
   }
 
   prove every origin: Text {
-    leads_to(questions, id, origin, :to_sources)
+    carries(questions, shares, id, origin)
       == (id == origin
-        or any source in question.sources { leads_to(questions, source, origin, :to_sources) })
+        or any source in question.sources { carries(questions, shares, source, origin) })
   } by {
-    lineage.split_path(questions, id, origin, :to_sources)
+    carrying.split_carrying(questions, shares, id, origin)
   }
 }
 
@@ -104,6 +120,7 @@ spec fn has_one_more(fewer: Supports, more: Supports, id: Str, grower: Str) -> B
 // reach.
 proof fn one_more_backer(
   questions: Questions,
+  shares: Shares,
   fewer: Supports,
   more: Supports,
   id: Str,
@@ -113,32 +130,40 @@ proof fn one_more_backer(
   require has_one_more(fewer, more, id, grower)
 
   spec is_first =
-    leads_to(questions, key, id, :to_sources) and not backs(questions, fewer, grower, key)
-  claim backers(questions, more, [key]).size()
-    == backers(questions, fewer, [key]).size() + Int(is_first)
+    carries(questions, shares, key, id) and not backs(questions, shares, fewer, grower, key)
+  claim backers(questions, shares, more, [key]).size()
+    == backers(questions, shares, fewer, [key]).size() + Int(is_first)
 
   // Only this grower's backing can differ, so the set gains them or stays as it was.
   prove every other: Text {
-    backs(questions, more, other, key)
-      == (backs(questions, fewer, other, key) or (other == grower and is_first))
+    backs(questions, shares, more, other, key)
+      == (backs(questions, shares, fewer, other, key) or (other == grower and is_first))
   }
 
   if is_first {
-    prove backers(questions, more, [key]) == backers(questions, fewer, [key]).with_key(grower)
+    prove backers(questions, shares, more, [key])
+      == backers(questions, shares, fewer, [key]).with_key(grower)
   } else {
-    prove backers(questions, more, [key]) == backers(questions, fewer, [key])
+    prove backers(questions, shares, more, [key]) == backers(questions, shares, fewer, [key])
   }
 }
 
-proof fn growth_keeps_backers(before: Questions, after: Questions, supports: Supports, id: Str) {
-  require only_grows(before, after), links_go_both_ways(before), before.row(id) is not none
-  claim backers(after, supports, [id]).size() == backers(before, supports, [id]).size()
+proof fn growth_keeps_backers(
+  before: Questions,
+  after: Questions,
+  shares: Shares,
+  supports: Supports,
+  id: Str,
+) {
+  require only_grows(before, after), is_sound(before, shares), before.row(id) is not none
+  claim backers(after, shares, supports, [id]).size()
+    == backers(before, shares, supports, [id]).size()
 
   prove every origin: Text {
-    leads_to(after, id, origin, :to_sources) == leads_to(before, id, origin, :to_sources)
+    carries(after, shares, id, origin) == carries(before, shares, id, origin)
   } by {
-    lineage.growth_keeps_ancestry(before, after, id, origin)
+    carrying.growth_keeps_carried(before, shares, after, shares, id, origin)
   }
 
-  prove backers(after, supports, [id]) == backers(before, supports, [id])
+  prove backers(after, shares, supports, [id]) == backers(before, shares, supports, [id])
 }
