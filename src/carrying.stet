@@ -5,7 +5,7 @@ part proofs/carried
 
 import server/store
 import ./lineage { Steps, is_end, is_linked, links, links_go_both_ways, only_grows }
-import ./question { QuestionId, Questions, stored }
+import ./question { QuestionId, Questions, asked_at }
 
 // The earlier questions that a part carries. It's settled when the part is made.
 pub data Share { carried: Set<QuestionId> }
@@ -115,5 +115,5 @@ pub fn carried_by(questions: Questions, shares: Shares, ids: [QuestionId]) -> Se
 
 // The questions that members asked, which this one is for. Those are the ones that it carries.
 pub fn originals_of(questions: Questions, shares: Shares, id: Str) -> Set<QuestionId> {
-  carried_by(questions, shares, [id]).filter(earlier => stored(questions, earlier).step is :asked)
+  carried_by(questions, shares, [id]).filter(earlier => asked_at(questions, earlier) is not none)
 }

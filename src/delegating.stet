@@ -3,22 +3,27 @@
 import error
 import server/saved_state { Tx }
 import ./access
-import ./blank { is_blank }
 import ./board { no_board_above }
-import ./carrying { is_sound }
+import ./carrying { Share, is_sound }
+import ./dividing { share_out }
 import ./question {
   Answer, NewAnswerText, NewQuestionText, Question, QuestionId, QuestionText, Questions, Signature,
-  Step, sent_in_week, stored,
+  Step, asked_at, sent_in_week, stored,
 }
 import ./state { State }
-import ./support { backers, count_supporters }
+import ./support { backers, count_direct_supporters, count_supporters }
 import ./week { week_of }
 
 // This only keeps one account from filling the store.
 const max_derived_in_week = 5_000
 
 pub type ToCombine = List<QuestionId> where 2 <= it.size <= 200
-pub type PartTexts = List<NewQuestionText> where 2 <= it.size <= 20
+pub type Named = List<QuestionId> where not it.is_empty(), "can't be empty"
+
+// A part is for the originals that both the divided question and one that it names are for.
+pub data Part { text: NewQuestionText, named: Named }
+
+pub type Parts = List<Part> where 2 <= it.size <= 20
 
 pub fn reword(edit state: State, edit tx: Tx, id: Str, text: NewQuestionText) -> QuestionId {
   signature = sign_for(state, tx, id)
@@ -52,27 +57,20 @@ pub fn combine(
   successor
 }
 
-pub fn divide(edit state: State, edit tx: Tx, id: Str, texts: PartTexts) -> List<QuestionId> {
-  first = derive(state, [id], :divided, sign_for(state, tx, id), texts[0])
-  var parts = List<QuestionId>()
-  for at, text in texts {
-    invariant parts.size == at
-    invariant every key: Text {
-      if parts.has(key) {
-        (old state).questions.row(key) is none
-          and state.questions.row(key) is some(part)
-          and part == Question { ..first, text: part.text }
-          and not is_blank(part.text)
-      } else {
-        state.questions.row(key) == (old state).questions.row(key)
-      }
-    }
-
-    parts.push(add(edit state, edit tx, Question { ..first, text }))
+pub fn divide(edit state: State, edit tx: Tx, id: Str, parts: Parts) -> List<QuestionId> {
+  whole = derive(state, [id], :divided, sign_for(state, tx, id), parts[0].text)
+  shares = share_out(state.questions, state.shares, id, parts.map(part => part.named))
+  var ids = List<QuestionId>()
+  for at, part in parts {
+    var question = Question { ..whole, text: part.text }
+    if shares[at] is some(share) { question = narrow(state, question, share) }
+    key = add(edit state, edit tx, question)
+    if shares[at] is some(share) { state.shares.insert(key, share) }
+    ids.push(key)
   }
 
-  retire(edit state.questions, id, parts)
-  parts
+  retire(edit state.questions, id, ids)
+  ids
 }
 
 pub fn send_up(edit state: State, edit tx: Tx, id: Str) -> QuestionId {
@@ -129,6 +127,16 @@ fn derive(
     signature,
     first_asked: waits.min() else panic("every step has a source"),
     supporters: count_supporters(state.questions, state.shares, state.supports, sources),
+  }
+}
+
+// Gives a part just the supporters of its share, and the wait of the oldest original in that.
+fn narrow(state: State, take part: Question, share: Share) -> Question {
+  waits = share.carried.filter_map(id => asked_at(state.questions, id))
+  Question {
+    ..part,
+    first_asked: waits.min() else panic("every part is for an original"),
+    supporters: count_direct_supporters(state.supports, share.carried),
   }
 }
 

@@ -120,6 +120,10 @@ fn act_as_grower(edit state: State, edit model: Model, edit rng: random.Rng, gro
   }
 }
 
+fn plain_parts(id: Str, count: Int) -> List<Part> {
+  List.filled(count, Part { text: "Part?", named: [id] })
+}
+
 fn act_as_delegate(edit state: State, edit model: Model, edit rng: random.Rng) {
   var tx = model.tx("dee")
   waiting = List.filled_by(model.entries.size, i => i).filter(i => model.entries[i].is_waiting())
@@ -127,7 +131,7 @@ fn act_as_delegate(edit state: State, edit model: Model, edit rng: random.Rng) {
   Entry { id, board, .. } = model.entries[at]
   match rng.below(7) {
     0 => model.replace([at], [reword(edit state, edit tx, id, "How?")], board)
-    1 => model.replace([at], divide(edit state, edit tx, id, ["A?", "B?", "C?"]), board)
+    1 => model.replace([at], divide(edit state, edit tx, id, plain_parts(id, 3)), board)
     2 | 3 => {
       sources =
         waiting.filter(i => i == at or (model.entries[i].board == board and rng.below(2) == 0))
@@ -202,7 +206,7 @@ test "a delegate writes at most 5,000 questions a week, and can still answer" {
   var state = empty_boards(), tx = Model {}.tx("dee")
   var waiting: List<Text> = [asking.ask(edit state, edit tx, "0", "Why?")]
   for at in 0..250 {
-    waiting.append(divide(edit state, edit tx, waiting[at], List.filled(20, "Part?")))
+    waiting.append(divide(edit state, edit tx, waiting[at], plain_parts(waiting[at], 20)))
   }
 
   expect reword(edit state, edit tx, waiting[250], "How?") fails error.Error { status: 409, .. }

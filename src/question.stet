@@ -83,6 +83,19 @@ pub fn stored(questions: Questions, id: Str) -> Question {
   questions.get(id) else panic("no question is ever removed")
 }
 
+// When a member asked this question, or none if it isn't an original.
+pub fn asked_at(questions: Questions, id: Str) -> Moment? {
+  claim result
+    == if questions.row(id) is some(row) and row.step is :asked {
+      some(row.first_asked)
+    } else {
+      none
+    }
+
+  question = try questions.get(id)
+  if question.step is :asked { question.first_asked } else { none }
+}
+
 // How many questions a board has sent upward in the week of `moment`.
 pub fn sent_in_week(questions: Questions, board: Str, moment: Moment) -> Int {
   // The rule on limits counts by this too, so it wouldn't notice if the index missed a question.

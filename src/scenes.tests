@@ -134,6 +134,23 @@ pub fn divide(delegate: TestClient, id: Str, texts: [Text]) -> List<Text> {
   column(reply, "parts", "id")
 }
 
+// Each part is for the ids in its list, or is a plain text if it has none.
+pub fn try_dividing(delegate: TestClient, id: Str, named: [List<Text>?]) -> Reply {
+  parts = named.map(ids => {
+    listed = ids else return json.quote("Part?")
+    json.object().put("text", "Part?").put("for", listed).finish()
+  })
+
+  delegate.post("/questions/{id}/divide", "\{\"parts\":[{parts.join(",")}]}")
+}
+
+// Returns the ids of the parts.
+pub fn divide_for(delegate: TestClient, id: Str, named: [List<Text>?]) -> List<Text> {
+  reply = try_dividing(delegate, id, named)
+  expect reply.status() == 201
+  column(reply, "parts", "id")
+}
+
 pub fn send_up(delegate: TestClient, id: Str) -> Reply { delegate.post("/questions/{id}/send", "") }
 
 pub fn answer(delegate: TestClient, id: Str, text: Str) -> Reply {

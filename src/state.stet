@@ -4,9 +4,9 @@ import server/saved_state { Tx }
 import server/store
 import ./blank { is_blank }
 import ./board { Board, BoardId, MemberId, Seat, office_role }
-import ./carrying { Shares, is_sound, leaves_nobody_out, lines_all_end, shares_only_grow }
+import ./carrying { Share, Shares, is_sound, leaves_nobody_out, lines_all_end, shares_only_grow }
 import ./lineage { only_grows }
-import ./question { Question, Questions, Signature, Step, sent_in_week }
+import ./question { Question, Questions, Signature, Step, asked_at, sent_in_week }
 import ./support { Supports, askers_are_kept, backed_by, counts_are_right, only_makes_questions }
 
 pub data SeatIndexes { member: store.Index<MemberId> }
@@ -109,9 +109,21 @@ pub State is saved_state.Stored {
     kept_descended = tx.keeps_rule("a question's sources all gave way to it", descended)
     proved require kept_descended
 
-    wait_kept = after.all_new_questions(before, (_, new) => has_longest_wait(before, new))
+    wait_kept = after.all_new_questions(before, (id, new) => {
+      shares.has(id) or has_longest_wait(before, new)
+    })
+
     kept_wait = tx.keeps_rule("a wait runs from when the oldest source was asked", wait_kept)
     proved require kept_wait
+
+    share_waits = shares.all_changes(before.shares, (id, _, now) => {
+      share = now else return true
+      questions.get(id) is some(part) and has_oldest_wait(before, part, share)
+    })
+
+    kept_share_waits =
+      tx.keeps_rule("a part's wait runs from the oldest original that it's for", share_waits)
+    proved require kept_share_waits
 
     same_words = after.all_new_questions(before, (_, new) => {
       new.step is not :sent or new.sources.all(id => before.questions.get(id)?.text == new.text)
@@ -280,6 +292,14 @@ fn has_longest_wait(state: State, question: Question) -> Bool {
     })
 }
 
+fn has_oldest_wait(state: State, part: Question, share: Share) -> Bool {
+  share.carried.any(id => asked_at(state.questions, id) == part.first_asked)
+    and share.carried.all(id => {
+      at = asked_at(state.questions, id) else return true
+      part.first_asked <= at
+    })
+}
+
 fn is_within_limit(state: State, sent: Question) -> Bool {
   uplink = state.boards.get(sent.signature.board)?.uplink else return false
   sent.board == uplink.parent
@@ -309,8 +329,14 @@ fn has_moved_by(before: State, after: State, id: Str, change: Int) -> Bool {
 }
 
 // A question has no fewer supporters than any source, and no more than all of them and its own.
-// That leaves one count, unless it's combined.
+// That leaves one count, unless it's combined. A part with a share may have fewer, but not none.
 fn has_possible_count(state: State, id: Str, question: Question) -> Bool {
+  if state.shares.has(id) {
+    return question.sources.all(key => {
+      state.questions.get(key) is some(source) and 1 <= question.supporters <= source.supporters
+    })
+  }
+
   var counts: List<Int> = [state.supports.count_under(id)]
   for key in question.sources {
     counts.push(state.questions.get(key)?.supporters else return false)

@@ -3,7 +3,7 @@ import json { Json }
 import server/http { Created, Reply, Request, Response, SignedIn }
 import server/verbs { Verbs }
 import ../access
-import ../delegating { PartTexts, ToCombine }
+import ../delegating { Named, Part, ToCombine }
 import ../inbox { inbox_of }
 import ../question { NewAnswerText, NewQuestionText, sent_in_week }
 import ../state { database }
@@ -64,12 +64,28 @@ fn post_combine(caller: SignedIn<Text>, request: Request, body: Combination) -> 
   })
 }
 
-data Division is Json { parts: PartTexts }
+data NamedPart { text: NewQuestionText, named: Named }
+NamedPart is Json { named as "for" }
+
+type NewPart = plain(NewQuestionText) | named(NamedPart)
+NewPart is Json { tag = :untagged }
+
+// A plain text is for everyone, so it's as if it named the divided question.
+fn NewPart.of(self, divided: Str) -> Part {
+  match self {
+    :plain(text) => Part { text, named: [divided] }
+    :named(part) => Part { text: part.text, named: part.named }
+  }
+}
+
+type NewParts = List<NewPart> where 2 <= it.size <= 20
+
+data Division is Json { parts: NewParts }
 data Divided is Json { parts: List<QuestionView> }
 
 fn post_divide(caller: SignedIn<Text>, request: Request, id: Str, body: Division) -> Response {
   database.write(request, caller, (state, tx) => {
-    parts = delegating.divide(edit state, edit tx, id, body.parts)
+    parts = delegating.divide(edit state, edit tx, id, body.parts.map(part => part.of(id)))
     Created(Divided { parts: parts.map(part => QuestionView(state, part)) }).respond()
   })
 }

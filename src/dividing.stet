@@ -1,0 +1,52 @@
+// Whose each part of a division is.
+import error
+import ./carrying { Share, Shares, carried_by, carriers_of, originals_of }
+import ./lineage { reach }
+import ./question { QuestionId, Questions }
+import ./ways
+
+// Takes the ids that each part of `id` names, and returns each part's share, or none if it's for
+// everyone. Fails for an id that can't be named, or if someone would have no part.
+pub fn share_out(
+  questions: Questions,
+  shares: Shares,
+  id: Str,
+  named: [List<QuestionId>],
+) -> List<Frozen<Share>?> {
+  if named.all(ids => ids == [id]) { return List.filled(named.size, none) }
+
+  originals = originals_of(questions, shares, id)
+  check_named(questions, shares, id, originals, named)
+
+  carried = carried_by(questions, shares, [id])
+  owned = named.map(ids => originals.intersection(carried_by(questions, shares, ids)))
+  between = ways.between(questions, shares, carried, owned)
+  kept = List.filled_by(named.size, at => carried.filter(earlier => {
+    if originals.has(earlier) { owned[at].has(earlier) } else { between[at].has(earlier) }
+  }))
+
+  // The oldest of these is an original, since any other is left out only along with an original.
+  left_out = carried.filter(earlier => not kept.any(share => share.has(earlier)))
+  if left_out.keys().min() is some(oldest) {
+    fail error.conflict(error.any_text("no part is for the question {oldest}"), code: "left_out")
+  }
+
+  kept.map(share => if share.has_all(carried) { none } else { Frozen.of(Share { carried: share }) })
+}
+
+// Each id has to be `id` or in its ancestry, and be for one of its `originals`.
+fn check_named(
+  questions: Questions,
+  shares: Shares,
+  id: Str,
+  originals: Set<QuestionId>,
+  named: [List<QuestionId>],
+) {
+  behind = reach(questions, [id], :to_sources)
+    .intersection(carriers_of(questions, shares, originals.keys()))
+  strays = named.flat_map(ids => ids.filter(key => not behind.has(key)))
+  if strays.any(key => not questions.has(key)) { fail error.not_found() }
+  if not strays.is_empty() {
+    fail error.conflict("a part is for a question that isn't behind this one", code: "not_behind")
+  }
+}
