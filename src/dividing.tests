@@ -1,5 +1,6 @@
 // Divisions that say whose each part is, through the real server.
-import server/scenarios { Reply, TestClient, kill, start }
+import tasks
+import server/scenarios { Reply, TestClient, kill, move_clock, start }
 import ./scenes {
   Cooperative, answer, ask, column, combine, created, divide_for, refusal, second, send_up,
   try_dividing, with_cooperative,
@@ -65,7 +66,7 @@ fn Creek.listed(self, id: Str, list: Str) -> List<Text> {
 
 test "each part has just its own askers' support and wait, and answers just them" {
   with_cooperative(coop => {
-    creek = Creek(coop, _ => scenarios.move_clock(1h))
+    creek = Creek(coop, _ => move_clock(1h))
     (a, b) = (creek.a, creek.b)
     (c, u) = creek.bundle()
     (p, q) = creek.separate(u)
@@ -119,5 +120,141 @@ test "a division is refused if it leaves someone out, or names what isn't behind
     expect try_dividing(creek.rae, u, [[e], ["nothing"]]).status() == 404
     expect refusal(try_dividing(creek.rae, u, [[a], [a, e]])) == "409 not_behind"
     expect creek.coop.inbox(creek.coop.plains) == ["Drying and rail cars?: 3"]
+  })
+}
+
+test "a plain text is for everyone, and a question waits for all of its own parts" {
+  with_creek(creek => {
+    (a, b) = (creek.a, creek.b)
+    parts = divide_for(creek.rae, creek.bundle().1, [[a], [b, b], none])
+    (p, q, r) = (parts[0], parts[1], parts[2])
+    expect creek.supporters(parts) == [1, 2, 3]
+
+    expect answer(creek.rae, q, "In May.").status() == 200
+    expect creek.status(a) == "unanswered" and creek.parts(a) == [p, r]
+    expect creek.status(b) == "partly_answered" and creek.parts(b) == [q, r]
+
+    expect answer(creek.rae, r, "In June.").status() == 200
+    expect creek.status(a) == "partly_answered" and creek.status(b) == "answered"
+  })
+}
+
+test "seconds that come and go after a division reach the parts that carry them" {
+  with_creek(creek => {
+    (c, u) = creek.bundle()
+    (p, q) = creek.separate(u)
+    expect second(creek.eve, creek.a).status() == 200 and creek.supporters([p, q]) == [2, 2]
+    expect second(creek.eve, c).status() == 200 and creek.supporters([p, q]) == [2, 3]
+    expect second(creek.ann, creek.b).status() == 200 and creek.supporters([p, q]) == [2, 4]
+
+    expect creek.eve.delete("/questions/{creek.a}/second").status() == 200
+    expect creek.supporters([p, q]) == [2, 4]
+    expect creek.eve.delete("/questions/{c}/second").status() == 200
+    expect creek.supporters([p, q]) == [1, 3]
+  })
+}
+
+test "a national delegate names a whole bundle, and divides a part again" {
+  with_creek(creek => {
+    (coop, a, b) = (creek.coop, creek.a, creek.b)
+    (c, u) = creek.bundle()
+    expect second(creek.eve, c).status() == 200
+    r = ask(coop.grower("rob", coop.ridge), coop.ridge, "Roads?")
+    v = created(send_up(coop.delegate("rid", coop.ridge), r))
+    w = created(combine(creek.rae, [u, v], "Drying and freight?"))
+    nat = coop.delegate("nat", coop.nation)
+    parts = divide_for(nat, created(send_up(creek.rae, w)), [[u], [v]])
+    (p, q) = (parts[0], parts[1])
+    expect creek.supporters(parts) == [4, 1] and creek.listed(p, "askers") == [a, b]
+    expect creek.parts(c) == [p]
+
+    expect refusal(try_dividing(nat, p, [[r], none])) == "409 not_behind"
+    again = divide_for(nat, p, [[a], [w]])
+    expect creek.supporters(again) == [2, 4] and creek.listed(again[1], "askers") == [a, b]
+    expect creek.parts(r) == [q]
+  })
+}
+
+test "a question carries another only along steps that are all for one original" {
+  with_creek(creek => {
+    (a, b) = (creek.a, creek.b)
+    halves = divide_for(creek.dee, a, [none, none])
+    expect second(creek.eve, halves[0]).status() == 200
+    y = created(combine(creek.dee, [halves[0], b], "Y?"))
+    parts = divide_for(creek.dee, y, [[a], [b]])
+    (p, z) = (parts[0], created(combine(creek.dee, [parts[1], halves[1]], "Z?")))
+
+    expect creek.supporters([p, z]) == [2, 3]
+    expect creek.parts(halves[0]) == [p] and creek.parts(a) == [p, z] and creek.parts(b) == [z]
+
+    // Z's first source is only for B, so A's history compares it with the second.
+    history = creek.ann.get("/questions/{a}/history")
+    expect column(history, "items", "id") == halves + [y, p, z]
+    expect history.text_at("items.4.compared_with") == halves[1]
+
+    // The first half can be named, as it stands for A, but that doesn't bring Eve's second along.
+    expect creek.supporters(divide_for(creek.dee, z, [[halves[0]], [b]])) == [1, 2]
+  })
+}
+
+test "an inbox ranks each part by its own wait, and parts can be combined again" {
+  with_cooperative(coop => {
+    var e = ""
+    creek = Creek(coop, eve => {
+      move_clock(24h)
+      e = ask(eve, coop.creek, "Seed?")
+      move_clock(48h)
+    })
+
+    f = created(send_up(creek.dee, e))
+    (p, q) = creek.separate(creek.bundle().1)
+    expect column(creek.rae.get("/boards/{coop.plains}/inbox"), "items", "id") == [p, f, q]
+
+    z = created(combine(creek.rae, [p, q], "Both again?"))
+    expect creek.supporters([z]) == [3] and creek.first_asked(z) == creek.first_asked(creek.a)
+    expect creek.parts(creek.a) == [z] and creek.parts(creek.b) == [z]
+  })
+}
+
+test "of several who would have no part, the refusal names the oldest" {
+  with_creek(creek => {
+    e = ask(creek.eve, creek.coop.creek, "Seed?")
+    all = created(combine(creek.dee, [e, creek.b, creek.a], "All?"))
+    expect try_dividing(creek.dee, all, [[e], [e]]).text_at("message")
+      == "no part is for the question {creek.a}"
+  })
+}
+
+test "seconds that come and go during a division count toward the right parts" {
+  with_creek(creek => {
+    u = creek.bundle().1
+    statuses = simulate(only: [], () => tasks.map_index(4, i => {
+      reply = match i {
+        0 => second(creek.eve, creek.a)
+        1 => creek.cyd.delete("/questions/{creek.b}/second")
+        else => try_dividing(creek.rae, u, [[creek.a], [creek.b]])
+      }
+
+      reply.status()
+    }))
+
+    expect statuses.sorted() == [200, 200, 201, 409]
+    expect creek.supporters(creek.parts(creek.a) + creek.parts(creek.b)) == [2, 1]
+  })
+}
+
+test "whatever fails, a division is saved whole or not at all, and a retry doesn't repeat it" {
+  set_time_limit(5m)
+  with_creek(creek => {
+    u = creek.bundle().1
+    named: List<List<Text>?> = [[creek.a], [creek.b]]
+    retrying = creek.rae.with_header("idempotency-key", "divide")
+    reply = simulate(() => try_dividing(retrying, u, named))
+
+    counts = creek.supporters(creek.parts(creek.a) + creek.parts(creek.b))
+    expect counts == [1, 2]
+      or (counts == [3, 3] and creek.parts(u) == [u] and reply.end is not :status(201))
+    parts = divide_for(retrying, u, named)
+    expect creek.parts(creek.a) == [parts[0]] and creek.parts(creek.b) == [parts[1]]
   })
 }

@@ -4,8 +4,9 @@ import server/access_test { Customer }
 import server/request_search
 import server/scenarios { Reply, TestClient, as_user }
 import ./scenes {
-  Cooperative, add_region, answer, ask, change_password, combine, created, divide, first_password,
-  log_in, reset_password, reword, second, send_up, sign_up, with_cooperative, with_server, wording,
+  Cooperative, add_region, answer, ask, change_password, combine, created, divide, divide_for,
+  first_password, log_in, reset_password, reword, second, send_up, sign_up, with_cooperative,
+  with_server, wording,
 }
 
 with scenarios
@@ -29,7 +30,9 @@ fn set_up_region(name: Str) -> Customer {
   reworded = created(reword(delegate, asked, "When is {name} paid in full?"))
   parts = divide(delegate, reworded, ["For wheat?", "For oats?", "For rye?"])
   combined = created(combine(delegate, parts[..2], "For wheat and oats?"))
-  _ = created(send_up(delegate, combined))
+  other = ask(delegate, coop.creek, "When is the meeting?")
+  bundle = created(combine(delegate, [combined, other], "When?"))
+  _ = created(send_up(delegate, divide_for(delegate, bundle, [[asked], [other], none])[0]))
   expect answer(delegate, parts[2], "In May.").status() == 200
   _ = sign_up("{name}-outsider")
   expect reset_password(office, "{name}-outsider", first_password).status() == 204
