@@ -1,9 +1,11 @@
 // Compares long runs of growers' and delegates' actions with a plain model of SPEC.md. The model
-// has no links to walk and no stored counts: each question lists all that lie behind it.
+// has no shares and no stored counts: each question lists all that lie behind it, and the originals
+// that it's for.
 import random
 import server/saved_state
 import ./asking
 import ./board { Board, Seat, Tier, Uplink }
+import ./carrying { carriers_of, originals_of }
 import ./inbox { inbox_size, rank_in_inbox }
 import ./progress { Status, parts_of }
 
@@ -19,6 +21,9 @@ data Entry {
   board: Int,
   hour: Int,
   behind: Set<Int>,  // Itself and its whole ancestry, by position in the model.
+  sources: List<Int> = [],
+  originals: Set<Int>,  // Those that it's for.
+  carried: Set<Int>,
   asker: Int? = none,
   seconders: Set<Int> = Set(),
   is_replaced: Bool = false,
@@ -32,18 +37,17 @@ data Model { hour: Int = 0, entries: List<Entry> = [], sends: List<(Int, Int)> =
 
 fn Model.supporters(self, entry: Entry) -> Int {
   List.filled_by(growers, grower => grower).count(grower => {
-    entry.behind.any(at => @entries[at].asker == grower or @entries[at].seconders.has(grower))
+    entry.carried.any(at => @entries[at].asker == grower or @entries[at].seconders.has(grower))
   })
 }
 
 fn Model.score_in_hours(self, entry: Entry) -> Int {
-  waited =
-    entry.behind.keys().map(at => @hour - @entries[at].hour).max() else panic("it's behind itself")
+  waited = entry.originals.map(at => @hour - @entries[at].hour).max() else panic("it's for someone")
   @supporters(entry) * 24 + waited
 }
 
 fn Model.parts(self, at: Int) -> List<Entry> {
-  @entries.filter(entry => entry.behind.has(at) and not entry.is_replaced)
+  @entries.filter(entry => entry.carried.has(at) and not entry.is_replaced)
 }
 
 fn Model.status(self, at: Int) -> Status {
@@ -52,16 +56,37 @@ fn Model.status(self, at: Int) -> Status {
   if parts.any(part => part.is_answered) { :partly_answered } else { :unanswered }
 }
 
-fn Model.replace(edit self, sources: [Int], ids: [Text], board: Int) {
-  for id in ids {
-    var behind = Set.of([@entries.size])
-    for source in sources {
-      behind.add_all(@entries[source].behind)
-      @entries[source].is_replaced = true
-    }
+fn Model.waiting(self) -> List<Int> {
+  List.filled_by(@entries.size, i => i).filter(i => @entries[i].is_waiting())
+}
 
-    @entries.push(Entry { id, board, hour: @hour, behind })
+fn Model.originals_behind(self, questions: [Int]) -> Set<Int> {
+  Set.of(questions.flat_map(at => @entries[at].originals.keys()))
+}
+
+fn Model.replace(edit self, sources: [Int], id: Str, board: Int) {
+  @add(sources, id, board, @originals_behind(sources))
+}
+
+fn Model.add(edit self, sources: [Int], id: Str, board: Int, originals: Set<Int>) {
+  var behind = Set.of([@entries.size]), carried = Set.of([@entries.size])
+  for source in sources {
+    behind.add_all(@entries[source].behind)
+    @entries[source].is_replaced = true
   }
+
+  // It carries a question if steps lead here from that, and all are for one same original.
+  for original in originals {
+    var way = Set.of(sources)
+    for at, entry in reverse @entries {
+      if way.has(at) and entry.originals.has(original) {
+        carried.add(at)
+        way.extend(entry.sources)
+      }
+    }
+  }
+
+  @entries.push(Entry { id, board, hour: @hour, behind, sources, originals, carried })
 }
 
 fn Model.tx(self, member: Str) -> Tx {
@@ -90,22 +115,29 @@ fn empty_boards() -> State {
 }
 
 fn act_as_grower(edit state: State, edit model: Model, edit rng: random.Rng, grower: Int) {
-  var tx = model.tx("{grower}")
   if model.entries.is_empty() or rng.below(4) == 0 {
-    board = rng.below(2)
-    id = asking.ask(edit state, edit tx, "{board}", "Why?")
-    model.entries.push(Entry {
-      id,
-      board,
-      hour: model.hour,
-      behind: Set.of([model.entries.size]),
-      asker: grower,
-    })
-
-    return
+    ask_as(edit state, edit model, grower, rng.below(2))
+  } else {
+    toggle_second(edit state, edit model, grower, rng.below(model.entries.size))
   }
+}
 
-  at = rng.below(model.entries.size)
+fn ask_as(edit state: State, edit model: Model, grower: Int, board: Int) {
+  var tx = model.tx("{grower}")
+  itself = Set.of([model.entries.size])
+  model.entries.push(Entry {
+    id: asking.ask(edit state, edit tx, "{board}", "Why?"),
+    board,
+    hour: model.hour,
+    behind: itself,
+    originals: itself,
+    carried: itself,
+    asker: grower,
+  })
+}
+
+fn toggle_second(edit state: State, edit model: Model, grower: Int, at: Int) {
+  tx = model.tx("{grower}")
   entry = model.entries[at]
   if entry.board > 1 {
     expect asking.second(edit state, tx, entry.id) fails error.Error { status: 403, .. }
@@ -124,20 +156,55 @@ fn plain_parts(id: Str, count: Int) -> List<Part> {
   List.filled(count, Part { text: "Part?", named: [id] })
 }
 
+// Mostly names the question's ancestry, but now and then any question at all.
+fn divide_somehow(edit state: State, edit model: Model, edit rng: random.Rng, at: Int) {
+  var tx = model.tx("dee")
+  whole = model.entries[at]
+  named = List.filled_by(2 + rng.below(2), _ => List.filled_by(1 + rng.below(3), _ => {
+    if rng.below(30) == 0 { return rng.below(model.entries.size) }
+    pool = if rng.below(3) == 0 { whole.behind.keys() } else { whole.originals.keys() }
+    rng.choice(pool) else panic("it's for someone")
+  }))
+
+  parts = named.map(ids => Part { text: "Part?", named: ids.map(i => model.entries[i].id) })
+  owned = named.map(ids => model.originals_behind(ids).intersection(whole.originals))
+  is_stray = named.any(ids => ids.any(i => {
+    not whole.behind.has(i) or not model.entries[i].originals.has_any(whole.originals)
+  }))
+
+  left_out = whole.originals.filter(original => not owned.any(own => own.has(original)))
+  ids = divide(edit state, edit tx, whole.id, parts) catch e {
+    expect e.code == if is_stray { "not_behind" } else { "left_out" }
+    if is_stray { return }
+    oldest = left_out.keys().min() else panic("nobody was left out")
+    expect "{e}".contains(model.entries[oldest].id)
+    return
+  }
+
+  expect not is_stray and left_out.is_empty()
+  for i, id in ids { model.add([at], id, whole.board, owned[i]) }
+}
+
 fn act_as_delegate(edit state: State, edit model: Model, edit rng: random.Rng) {
   var tx = model.tx("dee")
-  waiting = List.filled_by(model.entries.size, i => i).filter(i => model.entries[i].is_waiting())
+  waiting = model.waiting()
   at = rng.choice(waiting) else return
   Entry { id, board, .. } = model.entries[at]
   match rng.below(7) {
-    0 => model.replace([at], [reword(edit state, edit tx, id, "How?")], board)
-    1 => model.replace([at], divide(edit state, edit tx, id, plain_parts(id, 3)), board)
+    0 => model.replace([at], reword(edit state, edit tx, id, "How?"), board)
+    1 => if rng.below(2) == 0 {
+      divide_somehow(edit state, edit model, edit rng, at)
+    } else {
+      for part in divide(edit state, edit tx, id, plain_parts(id, 3)) {
+        model.replace([at], part, board)
+      }
+    }
     2 | 3 => {
       sources =
         waiting.filter(i => i == at or (model.entries[i].board == board and rng.below(2) == 0))
       if sources.size < 2 { return }
       combined = combine(edit state, edit tx, sources.map(i => model.entries[i].id), "All?")
-      model.replace(sources, [combined], board)
+      model.replace(sources, combined, board)
     }
     4 | 5 => {
       send = (board, model.hour / (7 * 24))
@@ -146,7 +213,7 @@ fn act_as_delegate(edit state: State, edit model: Model, edit rng: random.Rng) {
         return
       }
 
-      model.replace([at], [send_up(edit state, edit tx, id)], parent_of(board))
+      model.replace([at], send_up(edit state, edit tx, id), parent_of(board))
       model.sends.push(send)
     }
     else => {
@@ -169,6 +236,10 @@ fn expect_same(state: State, model: Model) {
     parts = parts_of(questions, shares, entry.id)
     expect parts.status() == model.status(at)
     expect (parts.answered + parts.waiting).sorted() == model.parts(at).map(part => part.id)
+    expect originals_of(questions, shares, entry.id)
+      == Set.of(entry.originals.map(original => model.entries[original].id))
+    expect carriers_of(questions, shares, [entry.id]).keys().sorted()
+      == model.entries.filter(later => later.carried.has(at)).map(later => later.id)
   }
 
   for board in 0..=national {
@@ -199,6 +270,37 @@ test "supporters, statuses, positions and limits agree with the model" (seed: u3
 
     expect_same(state, model)
   }
+}
+
+// The runs above seldom take a question through more than a division or two.
+test "parts that are divided and combined again and again agree with the model" (seed: u32) {
+  set_time_limit(120s)
+  var state = empty_boards(), model = Model {}, rng = random.new(seed)
+  for grower in 0..growers {
+    ask_as(edit state, edit model, grower, 0)
+    model.hour += 6
+  }
+
+  for _ in 0..40 {
+    model.hour += 6
+    var before = copy state, tx = model.tx("dee")
+    waiting = model.waiting()
+    sources = waiting.filter(_ => rng.below(waiting.size) < 2)
+    if sources.size >= 2 {
+      combined = combine(edit state, edit tx, sources.map(i => model.entries[i].id), "All?")
+      model.replace(sources, combined, 0)
+    } else if sources.first() is some(at) {
+      divide_somehow(edit state, edit model, edit rng, at)
+    }
+
+    expect_allowed(before, state, model.tx("dee"))
+    before = copy state
+    grower = rng.below(growers)
+    toggle_second(edit state, edit model, grower, rng.below(model.entries.size))
+    expect_allowed(before, state, model.tx("{grower}"))
+  }
+
+  expect_same(state, model)
 }
 
 test "a delegate writes at most 5,000 questions a week, and can still answer" {
