@@ -4,6 +4,8 @@
 // - A grower counts twice, or a count goes stale. Every change is proved to keep `State.is_valid`
 //   in state.stet, which has the exact counts.
 // - A question is marked answered while a part waits. progress.stet works that out from the parts.
+// - A division leaves a question without a part, or gives a part a stranger's support or wait.
+//   dividing.stet refuses the first, and `State.rules` checks what each part carries.
 // - A question ranks below a weaker one, or shows a wrong position. inbox.stet has those proofs.
 // - A question is lost, rewritten, cut off from its ancestry or taken from its asker, a wait is
 //   restarted, a signature is forged, a board passes its limit, something blank is written, or

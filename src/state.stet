@@ -4,9 +4,11 @@ import server/saved_state { Tx }
 import server/store
 import ./blank { is_blank }
 import ./board { Board, BoardId, MemberId, Seat, office_role }
-import ./carrying { Share, Shares, is_sound, leaves_nobody_out, lines_all_end, shares_only_grow }
+import ./carrying {
+  Share, Shares, carried_by, is_sound, leaves_nobody_out, lines_all_end, shares_only_grow,
+}
 import ./lineage { only_grows }
-import ./question { Question, Questions, Signature, Step, asked_at, sent_in_week }
+import ./question { Question, QuestionId, Questions, Signature, Step, asked_at, sent_in_week }
 import ./support { Supports, askers_are_kept, backed_by, counts_are_right, only_makes_questions }
 
 pub data SeatIndexes { member: store.Index<MemberId> }
@@ -116,6 +118,13 @@ pub State is saved_state.Stored {
     kept_wait = tx.keeps_rule("a wait runs from when the oldest source was asked", wait_kept)
     proved require kept_wait
 
+    with_part = shares.all_changes(before.shares, (id, was, _) => {
+      was is none and not before.questions.has(id) and questions.get(id)?.step is some(:divided)
+    })
+
+    kept_with_part = tx.keeps_rule("whose a part is gets settled when it's made", with_part)
+    proved require kept_with_part
+
     share_waits = shares.all_changes(before.shares, (id, _, now) => {
       share = now else return true
       questions.get(id) is some(part) and has_oldest_wait(before, part, share)
@@ -176,13 +185,19 @@ pub State is saved_state.Stored {
     kept_words = tx.keeps_rule("nothing blank is written", has_words)
     proved require kept_words
 
-    // `is_valid` has the exact counts. Recounting would be slow, so these check how counts move.
-    // They follow links, which the rules above have to vouch for first.
+    // `is_valid` has the exact counts. Recounting would be slow, so the first two check how counts
+    // move. All three follow links, which the rules above have to vouch for first.
     if tx.broken_rule is none {
       follows = counts_follow(before, after, tx.user_id)
       tx.guard_rule("a count moves only with the caller's support", follows)
       fits = after.all_new_questions(before, (id, new) => has_possible_count(after, id, new))
       tx.guard_rule("a new question's count fits its sources'", fits)
+      fair = questions.all_changes(before.questions, (id, was, now) => {
+        question = now else return true
+        was?.fate == question.fate or is_shared_out(before, after, id, question.successors())
+      })
+
+      tx.guard_rule("a question's parts together carry just what it did", fair)
     }
 
     // Every change keeps the whole state valid. These lines are only proved, and never run.
@@ -305,6 +320,16 @@ fn is_within_limit(state: State, sent: Question) -> Bool {
   sent.board == uplink.parent
     and sent_in_week(state.questions, sent.signature.board, sent.signature.at)
       <= uplink.weekly_limit
+}
+
+// No part carries a question that the divided one didn't, and some part carries each that it did.
+fn is_shared_out(before: State, after: State, id: Str, parts: [QuestionId]) -> Bool {
+  shares = parts.filter_map(part => after.shares.get(part))
+  if shares.is_empty() { return true }
+  carried = carried_by(before.questions, before.shares, [id])
+  shares.all(share => carried.has_all(share.carried))
+    and (shares.size < parts.size
+      or carried.all(earlier => shares.any(share => share.carried.has(earlier))))
 }
 
 // A stored question gains 1 just if this member's support now reaches it and didn't before, and

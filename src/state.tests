@@ -1,7 +1,7 @@
 // These tests break each rule in `State.rules` on purpose. The routes never do, so nothing else
 // would notice if a rule were weakened or removed.
 import ./board { Uplink }
-import ./question { Answer, Fate }
+import ./question { Answer, Fate, stored }
 
 // Returns the name of the rule that refuses this member's edit, if one does.
 fn broken_rule(before: State, member: Str, make_edit: fn(edit State)) -> Text? {
@@ -365,4 +365,91 @@ test "a new question's count fits its sources'" {
     combine_both(edit state)
     set_count(edit state, "both", each(0, 3))
   }) == rule
+}
+
+// Creek, where Dee has combined "why" and "how" as "both".
+fn bundled_creek() -> State {
+  var state = busy_creek()
+  combine_both(edit state)
+  state
+}
+
+fn set_share(edit state: State, id: Str, carried: [Text]) {
+  state.shares.put(id, Frozen.of(Share { carried: Set.of(carried) }))
+}
+
+// Dee divides "both" into a part for each of its sources.
+fn separate(edit state: State) {
+  for original in ["why", "how"] {
+    state.questions.put("for {original}", Question {
+      ..asked_by("dee"),
+      step: :divided,
+      sources: ["both"],
+      first_asked: stored(state.questions, original).first_asked,
+    })
+
+    set_share(edit state, "for {original}", [original, "both"])
+  }
+
+  set_fate(edit state, "both", :became(["for why", "for how"]))
+}
+
+test "whose a part is gets settled when it's made" {
+  rule = "whose a part is gets settled when it's made"
+  expect broken_rule(bundled_creek(), "dee", state => separate(edit state)) is none
+
+  var divided = bundled_creek()
+  separate(edit divided)
+  id = each("for how", "both", "nothing")
+  expect broken_rule(divided, "dee", state => set_share(edit state, id, ["why"])) == rule
+  expect broken_rule(divided, "dee", state => state.shares.remove("for how")) == rule
+  expect broken_rule(creek(), "dee", state => {
+    take_step(edit state, "why", :reworded, "creek")
+    set_share(edit state, "why-next", ["why"])
+  }) == rule
+}
+
+test "a part's wait runs from the oldest original that it's for" {
+  rule = "a part's wait runs from the oldest original that it's for"
+  (id, first_asked) = each(("for why", Moment.epoch() - 1h), ("for how", Moment.epoch()))
+  expect broken_rule(bundled_creek(), "dee", state => {
+    separate(edit state)
+    tamper(edit state, id, part => { part.first_asked = first_asked })
+  }) == rule
+
+  carried: List<Text> = each(["both"], ["why", "how", "both"])
+  expect broken_rule(bundled_creek(), "dee", state => {
+    separate(edit state)
+    set_share(edit state, "for why", carried)
+  }) == rule
+}
+
+test "a question's parts together carry just what it did" {
+  rule = "a question's parts together carry just what it did"
+  var before = bundled_creek()
+  before.questions.put("stranger", asked_by("ann"))
+  expect broken_rule(before, "dee", state => {
+    separate(edit state)
+    set_share(edit state, "for why", ["why", "both", "stranger"])
+  }) == rule
+
+  expect broken_rule(before, "dee", state => {
+    separate(edit state)
+    set_share(edit state, "for why", ["how", "both"])
+    tamper(edit state, "for why", part => { part.first_asked = Moment.epoch() - 1h })
+  }) == rule
+}
+
+test "a part has some of its source's supporters, and gets no second that it doesn't carry" {
+  expect broken_rule(bundled_creek(), "dee", state => {
+    separate(edit state)
+    set_count(edit state, "for why", each(0, 3))
+  }) == "a new question's count fits its sources'"
+
+  var divided = bundled_creek()
+  separate(edit divided)
+  expect broken_rule(divided, "dee", state => {
+    second(edit state)
+    for id in ["for why", "for how"] { set_count(edit state, id, 2) }
+  }) == "a count moves only with the caller's support"
 }
