@@ -284,13 +284,14 @@ test "parts that are divided and combined again and again agree with the model" 
   for _ in 0..40 {
     model.hour += 6
     var before = copy state, tx = model.tx("dee")
-    waiting = model.waiting()
-    sources = waiting.filter(_ => rng.below(waiting.size) < 2)
-    if sources.size >= 2 {
+    var waiting = model.waiting()
+    rng.shuffle(edit waiting)
+    if waiting.size > 2 + rng.below(3) {
+      sources = waiting[..2]
       combined = combine(edit state, edit tx, sources.map(i => model.entries[i].id), "All?")
       model.replace(sources, combined, 0)
-    } else if sources.first() is some(at) {
-      divide_somehow(edit state, edit model, edit rng, at)
+    } else {
+      divide_somehow(edit state, edit model, edit rng, waiting[0])
     }
 
     expect_allowed(before, state, model.tx("dee"))

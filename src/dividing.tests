@@ -193,7 +193,11 @@ test "a question carries another only along steps that are all for one original"
     expect history.text_at("items.4.compared_with") == halves[1]
 
     // The first half can be named, as it stands for A, but that doesn't bring Eve's second along.
-    expect creek.supporters(divide_for(creek.dee, z, [[halves[0]], [b]])) == [1, 2]
+    again = divide_for(creek.dee, z, [[halves[0]], [b]])
+    expect creek.supporters(again) == [1, 2]
+
+    // Z and Y are both for A, but only B's way leads from one to the other.
+    expect creek.parts(y) == [p, again[1]]
   })
 }
 
