@@ -11,7 +11,7 @@ import ./question {
   Step, asked_at, sent_in_week, stored,
 }
 import ./state { State }
-import ./support { backers, count_direct_supporters, count_supporters }
+import ./support { Backing, backers, backing_of, count_backing, count_supporters }
 import ./week { week_of }
 
 // This only keeps one account from filling the store.
@@ -60,10 +60,11 @@ pub fn combine(
 pub fn divide(edit state: State, edit tx: Tx, id: Str, parts: Parts) -> List<QuestionId> {
   whole = derive(state, [id], :divided, sign_for(state, tx, id), parts[0].text)
   shares = share_out(state.questions, state.shares, id, parts.map(part => part.named))
+  backing = backing_of(state.supports, in_any_share(shares))
   var ids = List<QuestionId>()
   for at, part in parts {
     var question = Question { ..whole, text: part.text }
-    if shares[at] is some(share) { question = narrow(state, question, share) }
+    if shares[at] is some(share) { question = narrow(state.questions, backing, question, share) }
     key = add(edit state, edit tx, question)
     if shares[at] is some(share) { state.shares.insert(key, share) }
     ids.push(key)
@@ -130,13 +131,22 @@ fn derive(
   }
 }
 
+fn in_any_share(shares: [Frozen<Share>?]) -> List<QuestionId> {
+  var ids = Set<QuestionId>()
+  for given in shares {
+    if given is some(share) { ids.add_all(share.carried) }
+  }
+
+  ids.into_list()
+}
+
 // Gives a part just the supporters of its share, and the wait of the oldest original in that.
-fn narrow(state: State, take part: Question, share: Share) -> Question {
-  waits = share.carried.filter_map(id => asked_at(state.questions, id))
+fn narrow(questions: Questions, backing: Backing, take part: Question, share: Share) -> Question {
+  waits = share.carried.filter_map(id => asked_at(questions, id))
   Question {
     ..part,
     first_asked: waits.min() else panic("every part is for an original"),
-    supporters: count_direct_supporters(state.supports, share.carried),
+    supporters: count_backing(backing, share.carried),
   }
 }
 

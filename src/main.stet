@@ -56,7 +56,7 @@ pub fn main() {
   host = settings.host("HOST") else "127.0.0.1"
   port = settings.port("PORT") else 8080
   http_config = http.Config {
-    max_body: 262_144,  // The largest division fits, even if JSON escapes every character.
+    max_body: 262_144,  // The longest answer fits, even if JSON escapes every character.
     staff_role: office_role,
     logged_params: ["id"],  // The log shows each write's :id, so it mustn't be a secret.
   }

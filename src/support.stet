@@ -117,33 +117,57 @@ pub fn count_supporters(
     result == backers(questions, shares, supports, ids).size()
   }
 
-  carried = carried_by(questions, shares, ids)
-  prove if is_sound(questions, shares) {
-    direct_backers(supports, carried) == backers(questions, shares, supports, ids)
-  }
-
-  count_direct_supporters(supports, carried)
-}
-
-pub fn count_direct_supporters(supports: Supports, ids: Set<QuestionId>) -> Size {
-  claim result == direct_backers(supports, ids).size()
-
   var growers = Set<MemberId>()
-  listed = ids.keys()
-  for at, id in listed {
+  carried = carried_by(questions, shares, ids).keys()
+  for at, id in carried {
     invariant every grower: Text {
-      growers.has(grower) == any key in listed[..at] { supports.row((key, grower)) is not none }
+      growers.has(grower) == any key in carried[..at] { supports.row((key, grower)) is not none }
     }
 
     growers.extend(direct_supporters(supports, id))
   }
 
-  prove every grower: Text {
-    growers.has(grower) == direct_backers(supports, ids).has(grower)
+  prove if is_sound(questions, shares) {
+    SpecSet.of(growers.keys()) == backers(questions, shares, supports, ids)
+  } by {
+    prove every grower: Text {
+      growers.has(grower) == backers(questions, shares, supports, ids).has(grower)
+    }
   }
 
-  prove SpecSet.of(growers.keys()) == direct_backers(supports, ids)
   growers.size
+}
+
+// Which of some questions each grower asked or seconded. A division reads that once for all of its
+// parts, since they may have much the same thousands.
+pub type Backing = Map<MemberId, Set<QuestionId>>
+
+pub spec fn is_backing_of(backing: Backing, supports: Supports, ids: [QuestionId]) -> Bool {
+  every grower: Text {
+    every id: Text {
+      (backing.get(grower) is some(backed) and backed.has(id))
+        == (ids.has(id) and supports.row((id, grower)) is not none)
+    }
+  }
+}
+
+pub fn backing_of(supports: Supports, ids: [QuestionId]) -> Backing {
+  claim is_backing_of(result, supports, ids)
+
+  var backing: Backing = Map()
+  for at, id in ids {
+    invariant is_backing_of(backing, supports, ids[..at])
+
+    for grower in direct_supporters(supports, id) { backing.get_or_insert(grower, Set()).add(id) }
+  }
+
+  backing
+}
+
+// How many growers asked or seconded any of `ids`, which `backing` has to cover.
+pub fn count_backing(backing: Backing, ids: Set<QuestionId>) -> Size {
+  Set.of(backing.keys())
+    .filter(grower => backing.get(grower) is some(backed) and backed.has_any(ids)).size
 }
 
 fn direct_supporters(supports: Supports, id: Str) -> List<MemberId> {

@@ -19,8 +19,12 @@ pub fn add_routes(edit router: http.Router<Text>) {
   router.with(http.Options { cpu: 1s }, group => {
     group.write("POST /questions/:id/reword", post_reword)
     group.write("POST /questions/combine", post_combine)
-    group.write("POST /questions/:id/divide", post_divide)
     group.write("POST /questions/:id/send", post_send)
+
+    // Each of 20 parts has room to name 5,000 questions, beside the longest text.
+    group.with(http.Options { max_body: 4 << 20 }, large => {
+      large.write("POST /questions/:id/divide", post_divide)
+    })
   })
 }
 
