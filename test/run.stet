@@ -1,47 +1,12 @@
 // Runs the largest of each request through the built server, and reads the results after a kill.
-// It starts in an empty folder, with the program's path in PROGRAM and its address in URL.
 import exec
 import json { Json }
-import settings
-import unix
 import web
+import ./driver { Joined, Listed, Made, ask_quota, enter, start, stop, wording }
 
-const first_password = "wheat and barley"
-
-data Joined is Json { token: Text }
-data Made is Json { id: Text }
 data Divided is Json { parts: List<Made> }
-data Listed is Json { items: List<Made> }
 data Report is Json { status: Text, parts_answered: Int }
 data Reports is Json { items: List<Report>, next: Text? }
-
-// Starts the server, and waits until it says that it's ready.
-fn start() -> exec.Child {
-  program = settings.program("PROGRAM") else panic("PROGRAM isn't set")
-  options = exec.Start {
-    output: :pipe,
-    error: :inherit,
-    settings: [
-      exec.EnvVar { name: "OFFICE_NAME", value: "office" },
-      exec.EnvVar { name: "OFFICE_PASSWORD", value: first_password },
-    ],
-    overrides: exec.any_environment(),
-  }
-
-  :started(server) = exec.start(program, options) else panic("the server didn't start")
-  if Exec.stream(server, :output)?.next() is none { panic("the server didn't start") }
-  server
-}
-
-// `route` is "join" or "login".
-fn enter(route: Str, name: Str, password: Str = first_password) -> web.Client {
-  url = settings.url("URL") else panic("URL isn't set")
-  var client = web.Client { site: web.site(url) }
-  login = json.object().put("name", name).put("password", password).finish()
-  token = client.post_json<Joined>("/{route}", login).token
-  client.auth = web.bearer_from_secret(copy token, url)
-  client
-}
 
 // Returns a local board, on which these members are delegates.
 fn set_up_boards(delegates: [Str]) -> Text {
@@ -65,13 +30,6 @@ fn recover(name: Str) -> web.Client {
   change = json.object().put("old_password", given).put("new_password", chosen).finish()
   _ = enter("login", name, given).post_json<Joined>("/me/password", change)
   enter("login", name, chosen)
-}
-
-fn wording(text: Str) -> Text { json.object().put("text", text).finish() }
-
-// Asks as many questions as one grower may in a week.
-fn ask_quota(grower: web.Client, board: Str, text: Str) -> List<Text> {
-  List.filled_by(100, _ => grower.post_json<Made>("/boards/{board}/questions", wording(text)).id)
 }
 
 // A page of reports this large ends before its limit.
@@ -117,9 +75,5 @@ fn main() {
     panic("an ancestor is lost")
   }
 
-  // On Windows, :term is a kill.
-  stopped = exec.stop(server, :term, 10s)
-  if stopped is not :exited(0) and Process.system() is not :windows {
-    panic("the server didn't stop cleanly")
-  }
+  stop(server)
 }

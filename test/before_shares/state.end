@@ -1,0 +1,2 @@
+
+389219041 12903 26 2 4043
