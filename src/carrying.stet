@@ -1,7 +1,7 @@
 // Which questions carry an earlier one, and so get its support and answer to it. A question carries
 // itself and all that its sources do, except that a part for only some askers has a share of those.
 // Carrying doesn't chain: if B carries A and C carries B, C may still be only for others.
-part proofs/carried
+part proofs/carried, proofs/walks
 
 import server/store
 import ./lineage { Steps, is_end, is_linked, links, links_go_both_ways, only_grows }
@@ -43,6 +43,10 @@ spec fn carries_within(
     })
 }
 
+pub spec fn is_for(questions: Questions, shares: Shares, id: Str, original: Str) -> Bool {
+  questions.row(original)?.step is some(:asked) and carries(questions, shares, id, original)
+}
+
 // Each share is a stored question's, and steps lead to that from everything in the share.
 pub spec fn shares_are_carried(questions: Questions, shares: Shares) -> Bool {
   every id: Text {
@@ -80,11 +84,35 @@ pub fn carriers_of(questions: Questions, shares: Shares, starts: [QuestionId]) -
 
   wanted = Set.of(starts)
   var found = copy wanted, pending = copy starts
+  proof all_carry_themselves(questions, shares)
   while pending.pop() is some(id) {
-    for next in links(questions, id, :to_successors) {
+    invariant starts.all(key => found.has(key)) and pending.all(key => found.has(key))
+    invariant are_carriers(questions, shares, starts, found)
+    invariant has_next_carriers(questions, shares, starts, found, pending)
+
+    successors = links(questions, id, :to_successors)
+    for at, next in successors {
+      invariant found.has(id)
+        and starts.all(key => found.has(key))
+        and pending.all(key => found.has(key))
+      invariant are_carriers(questions, shares, starts, found)
+      invariant has_next_carriers(questions, shares, starts, found, pending + [id])
+      invariant every key in successors[..at] {
+        if admits_any(shares, key, starts) { found.has(key) }
+      }
+
       if shares.get(next) is some(share) and not share.carried.has_any(wanted) { continue }
+      proof next_is_a_carrier(questions, shares, starts, found, id, next)
       if found.add(next) { pending.push(next) }
     }
+  }
+
+  prove every start in starts {
+    every id: Text {
+      if is_sound(questions, shares) and carries(questions, shares, id, start) { found.has(id) }
+    }
+  } by {
+    carrier_is_found(questions, shares, starts, found, id, start)
   }
 
   found
@@ -100,14 +128,35 @@ pub fn carried_by(questions: Questions, shares: Shares, ids: [QuestionId]) -> Se
 
   var walked = Set.of(ids), in_shares = Set<QuestionId>(), pending = copy ids
   while pending.pop() is some(id) {
+    invariant ids.all(key => walked.has(key)) and pending.all(key => walked.has(key))
+    invariant are_carried_whole(questions, shares, ids, walked)
+    invariant are_carried(questions, shares, ids, in_shares)
+    invariant has_next_carried(questions, shares, walked, in_shares, pending)
+
     if shares.get(id) is some(share) {
       in_shares.add_all(share.carried)
       continue
     }
 
-    for source in links(questions, id, :to_sources) {
+    sources = links(questions, id, :to_sources)
+    for at, source in sources {
+      invariant walked.has(id) and sources[..at].all(key => walked.has(key))
+      invariant ids.all(key => walked.has(key)) and pending.all(key => walked.has(key))
+      invariant are_carried_whole(questions, shares, ids, walked)
+      invariant has_next_carried(questions, shares, walked, in_shares, pending + [id])
+
+      proof source_is_carried_whole(questions, shares, id, source)
       if walked.add(source) { pending.push(source) }
     }
+  }
+
+  proof all_carry_themselves(questions, shares)
+  prove every id in ids {
+    every earlier: Text {
+      if carries(questions, shares, id, earlier) { walked.has(earlier) or in_shares.has(earlier) }
+    }
+  } by {
+    carried_is_found(questions, shares, walked, in_shares, id, earlier)
   }
 
   walked.union(in_shares)
@@ -115,5 +164,9 @@ pub fn carried_by(questions: Questions, shares: Shares, ids: [QuestionId]) -> Se
 
 // The questions that members asked, which this one is for. Those are the ones that it carries.
 pub fn originals_of(questions: Questions, shares: Shares, id: Str) -> Set<QuestionId> {
+  claim if is_sound(questions, shares) {
+    every key: Text { result.has(key) == is_for(questions, shares, id, key) }
+  }
+
   carried_by(questions, shares, [id]).filter(earlier => asked_at(questions, earlier) is not none)
 }

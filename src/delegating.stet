@@ -3,6 +3,7 @@
 import error
 import server/saved_state { Tx }
 import ./access
+import ./blank { is_blank }
 import ./board { no_board_above }
 import ./carrying { Share, is_sound }
 import ./dividing { share_out }
@@ -11,7 +12,7 @@ import ./question {
   Step, asked_at, sent_in_week, stored,
 }
 import ./state { State }
-import ./support { Backing, backers, backing_of, count_backing, count_supporters }
+import ./support { Supports, backers, backing_of, count_backing, count_supporters, direct_backers }
 import ./week { week_of }
 
 // This only keeps one account from filling the store.
@@ -60,12 +61,28 @@ pub fn combine(
 pub fn divide(edit state: State, edit tx: Tx, id: Str, parts: Parts) -> List<QuestionId> {
   whole = derive(state, [id], :divided, sign_for(state, tx, id), parts[0].text)
   shares = share_out(state.questions, state.shares, id, parts.map(part => part.named))
-  backing = backing_of(state.supports, in_any_share(shares))
+  drafts = draft_parts(state.questions, state.supports, whole, parts, shares)
   var ids = List<QuestionId>()
-  for at, part in parts {
-    var question = Question { ..whole, text: part.text }
-    if shares[at] is some(share) { question = narrow(state.questions, backing, question, share) }
-    key = add(edit state, edit tx, question)
+  for at, draft in drafts {
+    invariant ids.size == at
+    invariant every i in 0..at {
+      (old state).questions.row(ids[i]) is none
+        and state.questions.row(ids[i]) is some(part)
+        and part == drafts[i]
+        and if shares[i] is not none {
+          (old state).shares.row(ids[i]) is none and identical(state.shares.row(ids[i]), shares[i])
+        } else {
+          identical(state.shares.row(ids[i]), (old state).shares.row(ids[i]))
+        }
+    }
+
+    invariant every key: Text {
+      ids.has(key)
+        or (state.questions.row(key) == (old state).questions.row(key)
+          and identical(state.shares.row(key), (old state).shares.row(key)))
+    }
+
+    key = add(edit state, edit tx, draft)
     if shares[at] is some(share) { state.shares.insert(key, share) }
     ids.push(key)
   }
@@ -131,23 +148,99 @@ fn derive(
   }
 }
 
+// Makes each part out of `whole`, which is what a part for everyone would be.
+fn draft_parts(
+  questions: Questions,
+  supports: Supports,
+  whole: Question,
+  parts: [Part],
+  shares: [Frozen<Share>?],
+) -> List<Question> {
+  claim result.size == parts.size
+  claim every at in 0..parts.size {
+    is_draft(questions, supports, whole, result[at], shares.get(at) else none)
+  }
+
+  in_shares = in_any_share(shares)
+  backing = backing_of(supports, in_shares)
+  var drafts = List<Question>()
+  for at, part in parts {
+    invariant drafts.size == at
+    invariant every i in 0..at {
+      is_draft(questions, supports, whole, drafts[i], shares.get(i) else none)
+    }
+
+    var draft = Question { ..whole, text: part.text }
+    if shares[at] is some(share) {
+      draft.first_asked = oldest_wait(questions, share)
+      draft.supporters = count_backing(backing, share.carried)
+      proof support.backing_is_counted(backing, supports, in_shares, share.carried)
+    }
+
+    drafts.push(draft)
+  }
+
+  drafts
+}
+
+// A part with a share has its own supporters and wait, and any other has those of `whole`.
+spec fn is_draft(
+  questions: Questions,
+  supports: Supports,
+  whole: Question,
+  draft: Question,
+  given: Frozen<Share>?,
+) -> Bool {
+  not is_blank(draft.text)
+    and if given is some(share) {
+      draft == Question {
+        ..whole,
+        text: draft.text,
+        first_asked: draft.first_asked,
+        supporters: draft.supporters,
+      }
+        and draft.supporters == direct_backers(supports, share.carried).size()
+        and is_oldest_wait(questions, share, draft.first_asked)
+    } else {
+      draft == Question { ..whole, text: draft.text }
+    }
+}
+
 fn in_any_share(shares: [Frozen<Share>?]) -> List<QuestionId> {
+  claim every given in shares {
+    if given is some(share) {
+      every id in share.carried { result.has(id) }
+    }
+  }
+
   var ids = Set<QuestionId>()
-  for given in shares {
+  for at, given in shares {
+    invariant every earlier in shares[..at] {
+      if earlier is some(share) {
+        every id in share.carried { ids.has(id) }
+      }
+    }
+
     if given is some(share) { ids.add_all(share.carried) }
   }
 
-  ids.into_list()
+  ids.keys()
 }
 
-// Gives a part just the supporters of its share, and the wait of the oldest original in that.
-fn narrow(questions: Questions, backing: Backing, take part: Question, share: Share) -> Question {
-  waits = share.carried.filter_map(id => asked_at(questions, id))
-  Question {
-    ..part,
-    first_asked: waits.min() else panic("every part is for an original"),
-    supporters: count_backing(backing, share.carried),
-  }
+spec fn is_oldest_wait(questions: Questions, share: Share, since: Moment) -> Bool {
+  (any id in share.carried {
+    questions.row(id) is some(row) and row.step is :asked and row.first_asked == since
+  })
+    and every id in share.carried {
+      if questions.row(id) is some(row) and row.step is :asked { since <= row.first_asked }
+    }
+}
+
+fn oldest_wait(questions: Questions, share: Share) -> Moment {
+  claim is_oldest_wait(questions, share, result)
+
+  waits = share.carried.keys().filter_map(id => asked_at(questions, id))
+  waits.min() else panic("every part is for an original")
 }
 
 fn add(edit state: State, edit tx: Tx, take question: Question) -> QuestionId {

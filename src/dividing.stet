@@ -1,6 +1,8 @@
 // Whose each part of a division is.
 import error
-import ./carrying { Share, Shares, carried_by, carriers_of, originals_of }
+import ./carrying {
+  Share, Shares, carried_by, carriers_of, carries, is_for, is_sound, originals_of,
+}
 import ./lineage { reach }
 import ./question { QuestionId, Questions }
 import ./ways
@@ -13,17 +15,47 @@ pub fn share_out(
   id: Str,
   named: [List<QuestionId>],
 ) -> List<Frozen<Share>?> {
+  claim if succeeds { result.size == named.size }
+
+  // A part carries nothing that the divided question doesn't.
+  claim if succeeds and is_sound(questions, shares) {
+    every given in result {
+      every earlier: Text {
+        if given is some(share) and share.carried.has(earlier) {
+          carries(questions, shares, id, earlier)
+        }
+      }
+    }
+  }
+
+  // Nobody is left without a part.
+  claim if succeeds and is_sound(questions, shares) and named.size > 0 {
+    every earlier: Text {
+      if carries(questions, shares, id, earlier) {
+        any at in 0..named.size { is_kept(result[at], earlier) }
+      }
+    }
+  }
+
+  // Of the originals, a part keeps just those that it names.
+  claim if succeeds and is_sound(questions, shares) {
+    every at in 0..named.size {
+      every original: Text {
+        if is_for(questions, shares, id, original) {
+          is_kept(result[at], original)
+            == any key in named[at] { is_for(questions, shares, key, original) }
+        }
+      }
+    }
+  }
+
   if named.all(ids => ids == [id]) { return List.filled(named.size, none) }
 
   originals = originals_of(questions, shares, id)
   check_named(questions, shares, id, originals, named)
 
   carried = carried_by(questions, shares, [id])
-  owned = named.map(ids => originals.intersection(carried_by(questions, shares, ids)))
-  between = ways.between(questions, shares, carried, owned)
-  kept = List.filled_by(named.size, at => carried.filter(earlier => {
-    if originals.has(earlier) { owned[at].has(earlier) } else { between[at].has(earlier) }
-  }))
+  kept = carried_by_parts(questions, shares, carried, originals, named)
 
   // The oldest of these is an original, since any other is left out only along with an original.
   left_out = carried.filter(earlier => not kept.any(share => share.has(earlier)))
@@ -32,6 +64,42 @@ pub fn share_out(
   }
 
   kept.map(share => if share.has_all(carried) { none } else { Frozen.of(Share { carried: share }) })
+}
+
+// What each part carries: the originals that it names, and the steps on their ways here.
+fn carried_by_parts(
+  questions: Questions,
+  shares: Shares,
+  carried: Set<QuestionId>,
+  originals: Set<QuestionId>,
+  named: [List<QuestionId>],
+) -> List<Set<QuestionId>> {
+  claim result.size == named.size
+  claim every at in 0..named.size {
+    every earlier: Text {
+      if result[at].has(earlier) { carried.has(earlier) }
+    }
+  }
+
+  claim every at in 0..named.size {
+    every original: Text {
+      if is_sound(questions, shares) and originals.has(original) and carried.has(original) {
+        result[at].has(original)
+          == any key in named[at] { carries(questions, shares, key, original) }
+      }
+    }
+  }
+
+  owned = named.map(ids => originals.intersection(carried_by(questions, shares, ids)))
+  between = ways.between(questions, shares, carried, owned)
+  List.filled_by(named.size, at => carried.filter(earlier => {
+    if originals.has(earlier) { owned[at].has(earlier) } else { between[at].has(earlier) }
+  }))
+}
+
+spec fn is_kept(given: Frozen<Share>?, earlier: Str) -> Bool {
+  share = given else return true
+  share.carried.has(earlier)
 }
 
 // Each id has to be `id` or in its ancestry, and be for one of its `originals`.

@@ -221,6 +221,7 @@ pub State is saved_state.Stored {
 
       prove if before.is_valid() { after.is_valid() } by {
         lineage.growth_keeps_links(before.questions, questions)
+        carrying.growth_keeps_shares(before.questions, before.shares, questions, shares)
         carrying.growth_keeps_ends(before.questions, before.shares, questions, shares)
         if only_makes {
           support.making_keeps_counts(

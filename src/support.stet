@@ -4,7 +4,9 @@ part proofs/counts
 
 import server/store
 import ./board { MemberId }
-import ./carrying { Shares, carried_by, carriers_of, carries, grows_soundly, is_sound }
+import ./carrying {
+  Share, Shares, carried_by, carriers_of, carries, grows_soundly, is_sound, shares_are_carried,
+}
 import ./lineage { only_grows }
 import ./question { Question, QuestionId, Questions }
 
@@ -158,16 +160,43 @@ pub fn backing_of(supports: Supports, ids: [QuestionId]) -> Backing {
   for at, id in ids {
     invariant is_backing_of(backing, supports, ids[..at])
 
-    for grower in direct_supporters(supports, id) { backing.get_or_insert(grower, Set()).add(id) }
+    growers = direct_supporters(supports, id)
+    for done, grower in growers {
+      invariant every member: Text {
+        every key: Text {
+          (backing.get(member) is some(backed) and backed.has(key))
+            == ((ids[..at].has(key) and supports.row((key, member)) is not none)
+              or (key == id and growers[..done].has(member)))
+        }
+      }
+
+      backing.get_or_insert(grower, Set()).add(id)
+    }
   }
 
   backing
 }
 
+pub spec fn backers_in(backing: Backing, ids: Set<QuestionId>) -> SpecSet<MemberId> {
+  opaque
+
+  claim every grower: Text {
+    result.has(grower) == (backing.get(grower) is some(backed) and backed.has_any(ids))
+  }
+
+  SpecSet.of(backing.keys())
+    .filter(grower => backing.get(grower) is some(backed) and backed.has_any(ids))
+}
+
 // How many growers asked or seconded any of `ids`, which `backing` has to cover.
 pub fn count_backing(backing: Backing, ids: Set<QuestionId>) -> Size {
-  Set.of(backing.keys())
-    .filter(grower => backing.get(grower) is some(backed) and backed.has_any(ids)).size
+  claim result == backers_in(backing, ids).size()
+
+  growers = Set.of(backing.keys())
+    .filter(grower => backing.get(grower) is some(backed) and backed.has_any(ids))
+  prove every grower: Text { growers.has(grower) == backers_in(backing, ids).has(grower) }
+  prove SpecSet.of(growers.keys()) == backers_in(backing, ids)
+  growers.size
 }
 
 fn direct_supporters(supports: Supports, id: Str) -> List<MemberId> {

@@ -7,6 +7,12 @@ proof fn has_path(questions: Questions, shares: Shares, later: Str, earlier: Str
   claim carries(questions, shares, later, earlier)
 }
 
+pub proof fn all_carry_themselves(questions: Questions, shares: Shares) {
+  claim every id: Text { carries(questions, shares, id, id) } by {
+    has_path(questions, shares, id, id, Steps { count: 0 })
+  }
+}
+
 // A question carries itself, and whatever it admits of what its sources carry.
 pub proof fn split_carrying(questions: Questions, shares: Shares, later: Str, earlier: Str) {
   claim carries(questions, shares, later, earlier)
@@ -146,5 +152,30 @@ pub proof fn growth_keeps_ends(before: Questions, had: Shares, after: Questions,
     }
   }
 
-  prove every id: Text { carries(after, has, id, id) } by { split_carrying(after, has, id, id) }
+  all_carry_themselves(after, has)
+}
+
+pub proof fn growth_keeps_shares(before: Questions, had: Shares, after: Questions, has: Shares) {
+  require grows_soundly(before, had, after, has)
+  claim shares_are_carried(after, has)
+
+  prove every id: Text {
+    every earlier: Text {
+      if has.row(id) is some(share) and share.carried.has(earlier) {
+        carries(after, has, id, earlier)
+      }
+    }
+  } by {
+    if before.row(id) is not none {
+      growth_keeps_carried(before, had, after, has, id, earlier)
+    } else if after.row(id) is some(new) {
+      prove every source in new.sources {
+        carries(after, has, source, earlier) == carries(before, had, source, earlier)
+      } by {
+        growth_keeps_carried(before, had, after, has, source, earlier)
+      }
+
+      split_carrying(after, has, id, earlier)
+    }
+  }
 }

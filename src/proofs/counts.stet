@@ -71,7 +71,16 @@ pub proof fn making_keeps_counts(
     } else if shares.row(id) is some(share)
         and after.row(id) is some(new)
         and new.sources.size > 0 {
-      prove backers(after, shares, has, [id]) == direct_backers(had, share.carried)
+      prove every key in share.carried { before.row(key) is not none } by {
+        prove every source in new.sources {
+          if carries(before, shared, source, key) { before.row(key) is not none }
+        } by {
+          carrying.growth_keeps_carried(before, shared, after, shares, source, key)
+        }
+      }
+
+      carrying.growth_keeps_shares(before, shared, after, shares)
+      backing_is_shared(had, after, shares, has, id, share)
     } else if after.row(id) is some(new) {
       backing_is_inherited(after, shares, has, id, new)
       if new.sources.is_empty() {
@@ -80,6 +89,35 @@ pub proof fn making_keeps_counts(
         prove backers(after, shares, has, [id]) == backers(before, shared, had, new.sources)
       }
     }
+  }
+}
+
+// A new part carries just itself and its share, and nobody has seconded it yet.
+proof fn backing_is_shared(
+  had: Supports,
+  after: Questions,
+  shares: Shares,
+  has: Supports,
+  id: Str,
+  share: Share,
+) {
+  require shares_are_carried(after, shares),
+    shares.row(id) is some(row) and identical(row.carried, share.carried)
+  require every grower: Text { has.row((id, grower)) is none }
+  require every key in share.carried {
+    every grower: Text { has.row((key, grower)) == had.row((key, grower)) }
+  }
+
+  claim backers(after, shares, has, [id]) == direct_backers(had, share.carried)
+
+  prove every origin: Text {
+    carries(after, shares, id, origin) == (id == origin or share.carried.has(origin))
+  } by {
+    carrying.split_carrying(after, shares, id, origin)
+  }
+
+  prove every grower: Text {
+    backers(after, shares, has, [id]).has(grower) == direct_backers(had, share.carried).has(grower)
   }
 }
 
@@ -166,4 +204,18 @@ proof fn growth_keeps_backers(
   }
 
   prove backers(after, shares, supports, [id]) == backers(before, shares, supports, [id])
+}
+
+pub proof fn backing_is_counted(
+  backing: Backing,
+  supports: Supports,
+  covered: [QuestionId],
+  ids: Set<QuestionId>,
+) {
+  require is_backing_of(backing, supports, covered), every id in ids { covered.has(id) }
+  claim backers_in(backing, ids) == direct_backers(supports, ids)
+
+  prove every grower: Text {
+    backers_in(backing, ids).has(grower) == direct_backers(supports, ids).has(grower)
+  }
 }
