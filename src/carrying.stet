@@ -84,9 +84,10 @@ pub fn carriers_of(questions: Questions, shares: Shares, starts: [QuestionId]) -
 
   wanted = Set.of(starts)
   var found = copy wanted, pending = copy starts
-  proof all_carry_themselves(questions, shares)
   while pending.pop() is some(id) {
     invariant starts.all(key => found.has(key)) and pending.all(key => found.has(key))
+
+    // Nothing is found that shouldn't be, and only what's pending can lead to more.
     invariant are_carriers(questions, shares, starts, found)
     invariant has_next_carriers(questions, shares, starts, found, pending)
 
@@ -141,7 +142,6 @@ pub fn carried_by(questions: Questions, shares: Shares, ids: [QuestionId]) -> Se
     sources = links(questions, id, :to_sources)
     for at, source in sources {
       invariant walked.has(id) and sources[..at].all(key => walked.has(key))
-      invariant ids.all(key => walked.has(key)) and pending.all(key => walked.has(key))
       invariant are_carried_whole(questions, shares, ids, walked)
       invariant has_next_carried(questions, shares, walked, in_shares, pending + [id])
 
@@ -150,7 +150,6 @@ pub fn carried_by(questions: Questions, shares: Shares, ids: [QuestionId]) -> Se
     }
   }
 
-  proof all_carry_themselves(questions, shares)
   prove every id in ids {
     every earlier: Text {
       if carries(questions, shares, id, earlier) { walked.has(earlier) or in_shares.has(earlier) }

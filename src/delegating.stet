@@ -165,11 +165,6 @@ fn draft_parts(
   backing = backing_of(supports, in_shares)
   var drafts = List<Question>()
   for at, part in parts {
-    invariant drafts.size == at
-    invariant every i in 0..at {
-      is_draft(questions, supports, whole, drafts[i], shares.get(i) else none)
-    }
-
     var draft = Question { ..whole, text: part.text }
     if shares[at] is some(share) {
       draft.first_asked = oldest_wait(questions, share)

@@ -7,12 +7,6 @@ proof fn has_path(questions: Questions, shares: Shares, later: Str, earlier: Str
   claim carries(questions, shares, later, earlier)
 }
 
-pub proof fn all_carry_themselves(questions: Questions, shares: Shares) {
-  claim every id: Text { carries(questions, shares, id, id) } by {
-    has_path(questions, shares, id, id, Steps { count: 0 })
-  }
-}
-
 // A question carries itself, and whatever it admits of what its sources carry.
 pub proof fn split_carrying(questions: Questions, shares: Shares, later: Str, earlier: Str) {
   claim carries(questions, shares, later, earlier)
@@ -151,8 +145,6 @@ pub proof fn growth_keeps_ends(before: Questions, had: Shares, after: Questions,
       }
     }
   }
-
-  all_carry_themselves(after, has)
 }
 
 pub proof fn growth_keeps_shares(before: Questions, had: Shares, after: Questions, has: Shares) {
