@@ -15,3 +15,5 @@ limits src/main.stet
   // A password changes only by the old one, or by the office's reset.
   only src/routes/passwords may use members.new_password, members.set_password
   nobody may use server/password_reset
+  // The refusal `left_out` shows an id that the service made. No other may show a text from data.
+  only src/dividing may use error.any_text
