@@ -1,7 +1,10 @@
 # Notes
 
 ## Open questions for the owner
-None.
+- **Should a quota count the ids that parts are saved with?** A part for only some askers lists all
+  that it carries, so 20 parts that are each for nearly all of 5,000 originals keep about 11 MB of
+  memory. The quota on steps counts only questions, so a delegate who did that all week could add
+  gigabytes. The ticket leaves quotas unchanged, so nothing stops it.
 
 ## Rules that must always hold
 1. I count once toward a question, however many of my questions and seconds it carries, and by
@@ -48,7 +51,8 @@ None.
   repeated. A gap in the ranks shows that, and a fresh read has it.
 - The office gives each local and regional board a limit on sends for each calendar week, which
   starts on Monday at 00:00 UTC. The board's delegates share it.
-- Unused sends don't carry over. A new limit applies at once, and a limit of 0 stops a board sending.
+- Unused sends don't carry over. A new limit applies at once, and a limit of 0 stops a board
+  sending.
 - A name has up to 64 bytes and no `/`. It can't be an email address, so it has no `@` after its
   first character. An older account with such an `@` can't be seated, so its owner has to join
   again under another name.
@@ -64,6 +68,10 @@ None.
 - A question has up to 1,000 characters, and an answer up to 8,000. Neither may be blank, nor may a
   board's name. A text of only invisible characters counts as blank.
 - One step combines 2 to 200 questions, or divides one into 2 to 20.
+- A request's body has up to 256 KiB. A division's has up to 4 MiB, so that each of 20 parts can
+  name 5,000 questions. One that needs more than about a second's work is refused with 422.
+- An id in `for` only picks originals. Naming a step doesn't bring its seconds to a part that
+  doesn't carry it.
 - In a week, a member may ask 100 questions, and a delegate's steps may make 5,000.
 - Only that quota limits how often a question is divided. A second updates every part while other
   writes wait, which takes about 0.15 s for 5,000 parts. At 80,000 it's refused with 422, and 100

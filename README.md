@@ -54,6 +54,43 @@ call "$rae" POST "/questions/$sent/answer" '{"text":"Propane is up a third."}' >
 call "$ann" GET "/questions/$asked"
 ```
 
+## Whose a part is
+
+A question that a member asked is an **original**, and is **for** itself. A reworded, sent or
+combined question is for all the originals that its sources are for. A division can say whose each
+part is. Here a bundle goes up as one question, and the board above takes it apart again:
+
+```sh
+bob=$(member bob "$creek" grower)
+drying=$(call "$ann" POST "/boards/$creek/questions" '{"text":"Who dries barley?"}' | pick id)
+rail=$(call "$bob" POST "/boards/$creek/questions" '{"text":"Where are the cars?"}' | pick id)
+bundle=$(call "$dee" POST /questions/combine \
+  '{"questions":["'$drying'","'$rail'"],"text":"Drying and rail cars?"}' | pick id)
+sent=$(call "$dee" POST "/questions/$bundle/send" | pick id)
+call "$rae" POST "/questions/$sent/divide" '{"parts":[
+  {"text":"Who dries barley?","for":["'$drying'"]},
+  {"text":"When do the rail cars come?","for":["'$rail'"]}]}'
+```
+
+Each part has one supporter, and Ann's report has only the first.
+
+- A plain text is for everyone that the divided question is for, as are parts from earlier releases.
+- `for` names the divided question or any in its ancestry. Each id stands for the originals that
+  both it and the divided question are for, so one regional question can stand for hundreds. Ids may
+  repeat or overlap.
+- An empty or missing `for` gets 400, and an unknown id 404. One from outside the ancestry, or that
+  stands for no original, gets 409 `not_behind`. If an original would have no part, the division
+  gets 409 `left_out`, with the oldest such id in its message.
+
+A question **carries** itself, and an earlier one if steps lead from that to it which are all for
+one same original, including both ends. Its supporters are those who asked or seconded anything that
+it carries, and its wait runs from the oldest original that it's for. A question's report and
+history have only the questions that carry it, while `sources`, `became` and the ancestry show every
+link.
+
+**The service can't judge whether a part's words suit those whom it names,** so a delegate can still
+name too many, and give a part support and a wait that it hasn't earned. Its `/askers` shows whom.
+
 ## Routes
 
 | Route | Who | What |
@@ -71,16 +108,16 @@ call "$ann" GET "/questions/$asked"
 | `PUT`, `DELETE /questions/:id/second` | its board's growers | Gives or withdraws a second |
 | `POST /questions/:id/reword` | its board's delegates | `{text}` |
 | `POST /questions/combine` | their board's delegates | `{questions: [id, …], text}` |
-| `POST /questions/:id/divide` | its board's delegates | `{parts: [text, …]}` |
+| `POST /questions/:id/divide` | its board's delegates | `{parts: […]}`, each a text or `{text, for: [id, …]}` |
 | `POST /questions/:id/send` | its board's delegates | Sends it to the board above |
 | `POST /questions/:id/answer` | its board's delegates | `{text}` |
 | `GET /boards/:id/seats` | members | Who sits on it |
 | `GET /boards/:id/questions` | members | What its growers have asked, newest first |
 | `GET /boards/:id/inbox` | members | What's waiting, ranked by supporters plus days waited |
 | `GET /questions/:id` | members, its asker | Its report |
-| `GET /questions/:id/history` | members, its asker | Each later step, with the words that it changed |
+| `GET /questions/:id/history` | members, its asker | Each later step that carries it, with the words that it changed |
 | `GET /questions/:id/ancestry` | members, its asker | Every question that it came from |
-| `GET /questions/:id/askers` | members, its asker | The questions that growers asked, which it's for |
+| `GET /questions/:id/askers` | members, its asker | The originals that it's for, oldest first |
 | `GET /me/questions` | signed in | A report on each question that you asked |
 | `GET /me/seconds` | members | A report on each that you seconded |
 
@@ -101,19 +138,29 @@ that were already made stay apart, and each counts as a supporter.
 ## What's proved, and what's tested
 
 Every proof trusts the library's store and sign-in, and says nothing of a request that panics, which
-saves nothing. That a fair request is accepted, and that it saves the words or the second that were
-sent, is only tested.
+saves nothing. That a fair request is accepted, and that it saves the words, the `for` or the second
+that were sent, is only tested.
+
+A part that's for only some askers is saved with a list of what it carries, and the proofs go by
+that list. The function that makes it is proved to list just the originals that the part's ids stand
+for. Which of the steps between those and the part it lists is only tested, against a plain model.
+So for a question that isn't an original, it's only tested that the right parts are in its report
+and get its seconds.
 
 Proved of every route, and also checked at each change:
-- No question's words, signature or sources are changed, no answer is changed, and neither is removed.
-- A question that leaves an inbox unanswered gives way to one or more that wait and point back to it.
-  A new question's sources were all waiting, and now point on to it.
-- A new question's wait is the longest of its sources', or starts when it's asked.
+- No question's words, signature or sources are changed, no answer is changed, and neither is
+  removed.
+- A question that leaves an inbox unanswered gives way to one or more that wait and point back to
+  it. A new question's sources were all waiting, and now point on to it.
+- A new question's wait is the longest of its sources', or starts when it's asked. For a part that's
+  for only some askers, it's that of the oldest original on its list.
+- Only a new part gets such a list, and none is changed or removed.
 - A question changes board only by being sent to the one above, in the same words, and within the
   limit for that week, which runs from Monday at 00:00 UTC.
 - Every question starts out waiting, and only its board's delegates answer or replace it.
 - Questions and answers carry their true author's id, the name on their seat, and the time.
-- No blank question, answer or board name is written. Which characters count as blank is only tested.
+- No blank question, answer or board name is written. Which characters count as blank is only
+  tested.
 - Only a local board's members ask and second there. Nobody gives or withdraws another's support,
   and nobody can stop being a question's asker, or become one later.
 - Only the office changes boards and seats. A board is one tier below its parent, and only its limit
@@ -121,19 +168,21 @@ Proved of every route, and also checked at each change:
 
 Proved of all the data, from an empty store and after any number of changes. Nothing reads the saved
 rows to confirm these:
-- Each question's count is exactly the growers who asked or seconded it or anything that it came
-  from, once each, however seconds come and go.
-- Every link of ancestry goes both ways, and every question has a part that's waiting or answered.
+- Each question's count is exactly the growers who asked or seconded anything that it carries,
+  once each, however seconds come and go.
+- Every link of ancestry goes both ways, and every question has a part that carries it and is
+  waiting or answered. No part carries an earlier question that its source didn't.
 - Every question that a member asked is in the list that `GET /me/questions` pages through.
 
 Counts also have a cheaper check at each change, which is tested and not proved. A stored count may
 move only as the caller's support does. A new question has its source's count, or if it's combined,
-one between the largest of its sources' and their sum.
+one between the largest of its sources' and their sum. A part for only some askers has from 1 to its
+source's. Each division is also checked for parts that together carry just what the whole did.
 
 Proved of what's shown:
-- A report says `answered` just when every part has an answer. Finding the parts misses none, and
-  adds none from elsewhere. Whether it says `unanswered` or `partly_answered` otherwise, and its
-  exact numbers of parts, are only tested.
+- A report says `answered` just when every part that carries it has an answer. Finding the parts
+  misses none, and adds none from elsewhere. Whether it says `unanswered` or `partly_answered`
+  otherwise, and its exact numbers of parts, are only tested.
 - An inbox has just the questions that wait at its board, with the highest score first. None is
   behind one that has fewer supporters and has waited less. That each is listed once, and the order
   of ties in the list, are only tested.
@@ -143,14 +192,18 @@ Proved of what's shown:
   correctly, which is only tested.
 
 The proofs stop at those lists and records. Only tested: that each route sends the right one, their
-paging and JSON, who may read, the quotas, the word changes, simultaneous requests, and crashes and
-disk faults. Counts, statuses, ranks and limits are also compared with a plain model over long random
-runs.
+paging and JSON, who may read, which refusal a division gets, the quotas, the word changes,
+simultaneous requests, and crashes and disk faults. Counts, statuses, ranks and limits are also
+compared with a plain model over long random runs.
 
 Passwords and the replacing of the office are only tested, including under races and crashes, and
 against a model of who can sign in. The compiler does check which modules may set a password or
 shut an account, and that none reopens one or changes a role.
 
 Measured by hand with 5,000 growers, 25,000 questions and 150,000 seconds: it peaked at 120 MB and
-restarted in half a second. The slowest step, on one national question that combined them all, took
-80 ms. With 300,000 accounts, a start that replaced the office took a second.
+restarted in half a second. The slowest step without a `for`, on one national question that combined
+them all, took 80 ms. With 300,000 accounts, a start that replaced the office took a second.
+
+With 5,000 originals and 25,000 seconds behind a national question, dividing it into 20 parts of 250
+took 0.1 s, and into 20 that each name all but one, 0.6 s. A second or a page of 100 reports then
+took up to 30 ms.
