@@ -1,10 +1,9 @@
 # Notes
 
 ## Open questions for the owner
-- **Should a quota count the ids that parts are saved with?** A part for only some askers lists all
-  that it carries, so 20 parts that are each for nearly all of 5,000 originals keep about 11 MB of
-  memory. The quota on steps counts only questions, so a delegate who did that all week could add
-  gigabytes. The ticket leaves quotas unchanged, so nothing stops it.
+- **Should answering all of a question reach a part that has been sent up?** The ticket says that
+  every waiting part gets the answer, but rule 7 lets only a board's own delegates act on its inbox.
+  Rule 7 is kept, so that part goes on waiting unless the caller is a delegate there too.
 
 ## Rules that must always hold
 1. I count once toward a question, however many of my questions and seconds it carries, and by
@@ -26,6 +25,8 @@
     count or position.
 12. No division leaves my question without a part. A part that's only for others is never in its
     report, and gets no support from it.
+13. An answer that I've been given is never replaced.
+14. Answering my question leaves alone any part that's only for others.
 
 ## Other rules
 - Anyone can make an account, but it can do nothing until the office seats it on a board. The
@@ -44,6 +45,9 @@
   and the quota.
 - A delegate of whichever board holds a question may answer it. An answer names its board, and is
   final.
+- Answering all of a question answers its waiting parts at the boards where the caller is a
+  delegate, and signs each at the part's own board. If some wait but none is at such a board, it
+  gets 403 `not_a_delegate`.
 - In an inbox, one supporter is worth one day's wait. The wait runs from when the oldest original
   that an entry is for was asked.
 - Of two questions with the same score, the one whose id was made first ranks higher.
@@ -68,11 +72,14 @@
 - A question has up to 1,000 characters, and an answer up to 8,000. Neither may be blank, nor may a
   board's name. A text of only invisible characters counts as blank.
 - One step combines 2 to 200 questions, or divides one into 2 to 20.
-- A request's body has up to 256 KiB. A division's has up to 4 MiB, so that each of 20 parts can
-  name 5,000 questions. One that needs more than about a second's work is refused with 422.
+- A request's body has up to 256 KiB. A division's has up to 512 KiB, which fits 5,000 ids in all
+  beside 20 of the longest texts. One that needs more than about a second's work gets 422.
 - An id in `for` only picks originals. Naming a step doesn't bring its seconds to a part that
   doesn't carry it.
 - In a week, a member may ask 100 questions, and a delegate's steps may make 5,000.
+- The quota counts only questions. A part for only some askers lists all that it carries, so 20
+  parts that are each for nearly all of 5,000 originals keep about 11 MB of memory, and a delegate
+  who did that all week could add gigabytes. The office can unseat one who fills the store.
 - Only that quota limits how often a question is divided. A second updates every part while other
   writes wait, which takes about 0.15 s for 5,000 parts. At 80,000 it's refused with 422, and 100
   reports that lead to the question take 15 s to list.
