@@ -1,4 +1,5 @@
 // Divisions that say whose each part is, through the real server.
+import json
 import tasks
 import server/scenarios { Reply, TestClient, kill, move_clock, start }
 import ./scenes {
@@ -226,6 +227,28 @@ test "of several who would have no part, the refusal names the oldest" {
     all = created(combine(creek.dee, [e, creek.b, creek.a], "All?"))
     expect try_dividing(creek.dee, all, [[e], [e]]).text_at("message")
       == "no part is for the question {creek.a}"
+  })
+}
+
+// A division into 20 parts, each with the longest text, escaped, and naming `id` this many times.
+fn largest_parts(id: Text, times: Size) -> Text {
+  text = `\ud83c\udf3e`.repeat(1_000)
+  part = "\{\"text\":\"{text}\",\"for\":{json.encode(List.filled(times, id))}}"
+  "\{\"parts\":[{List.filled(20, part).join(",")}]}"
+}
+
+test "a division has up to 512 KiB, which fits 5,000 ids beside the longest texts" {
+  with_creek(creek => {
+    divided = creek.dee.post("/questions/{creek.a}/divide", largest_parts(creek.a, 250))
+    expect divided.status() == 201
+    expect column(divided, "parts", "text") == List.filled(20, "🌾".repeat(1_000))
+
+    again = ask(creek.ann, creek.coop.creek, "Drying?")
+    path = "/questions/{again}/divide"
+    expect creek.dee.post(path, largest_parts(again, 500)).status() == 413
+    expect creek.dee.post(path, largest_parts(again, 250).pad_end(524_289)).status() == 413
+    expect creek.report(again).text_at("question.position.board_name") == "Creek"
+    expect creek.dee.post(path, largest_parts(again, 250).pad_end(524_288)).status() == 201
   })
 }
 

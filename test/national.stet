@@ -73,9 +73,11 @@ fn main() {
     panic("a report has the wrong parts")
   }
 
-  // In the largest request, every part names every original.
-  whole = combine(dee, parts.map(part => part.id))
-  again = divide_for(dee, whole, List.filled(20, NamedPart { text, named: originals }))
+  // This request nearly fills the 512 KiB. Every part names 580 originals, and reaches the rest by
+  // naming the earlier parts.
+  ids = parts.map(part => part.id)
+  largest = List.filled(20, NamedPart { text, named: originals[..580] + ids })
+  again = divide_for(dee, combine(dee, ids), largest)
   if again.any(part => part.supporters != 51) { panic("a part for everyone lacks a supporter") }
   stop(server)
 }

@@ -21,8 +21,8 @@ pub fn add_routes(edit router: http.Router<Text>) {
     group.write("POST /questions/combine", post_combine)
     group.write("POST /questions/:id/send", post_send)
 
-    // Each of 20 parts has room to name 5,000 questions, beside the longest text.
-    group.with(http.Options { max_body: 4 << 20 }, large => {
+    // This has room for 5,000 ids in all, beside 20 of the longest texts.
+    group.with(http.Options { max_body: 512 << 10 }, large => {
       large.write("POST /questions/:id/divide", post_divide)
     })
   })
