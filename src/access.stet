@@ -3,7 +3,7 @@ import error
 import server/http { SignedIn }
 import server/saved_state { Tx }
 import ./board { office_role }
-import ./question { Signature }
+import ./question { QuestionId, Signature, stored }
 import ./state { State }
 
 // Everyone on a local board may ask and second there, including its delegates.
@@ -22,6 +22,19 @@ pub fn sign_as_delegate(state: State, tx: Tx, board: Str) -> Signature {
   }
 
   fail error.forbidden("only the board's own delegates may do that", code: "not_a_delegate")
+}
+
+// Of these parts, those at the boards where the caller is a delegate. Fails if there are none.
+pub fn parts_to_answer(state: State, tx: Tx, parts: [QuestionId]) -> List<QuestionId> {
+  own = parts.filter(part => {
+    state.seats.get((stored(state.questions, part).board, tx.user_id))?.role == :delegate
+  })
+
+  if own.is_empty() {
+    fail error.forbidden("what's still waiting is in another board's inbox", code: "not_a_delegate")
+  }
+
+  own
 }
 
 // The office, and anyone with a seat, may read all of the cooperative's business.

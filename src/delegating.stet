@@ -7,6 +7,7 @@ import ./blank { is_blank }
 import ./board { no_board_above }
 import ./carrying { Share, is_sound }
 import ./dividing { share_out }
+import ./progress { parts_of }
 import ./question {
   Answer, NewAnswerText, NewQuestionText, Question, QuestionId, QuestionText, Questions, Signature,
   Step, asked_at, sent_in_week, stored,
@@ -107,6 +108,18 @@ pub fn send_up(edit state: State, edit tx: Tx, id: Str) -> QuestionId {
 pub fn answer(edit state: State, tx: Tx, id: Str, text: NewAnswerText) {
   given = Answer { text, signature: sign_for(state, tx, id) }
   _ = state.questions.update(id, question => { question.fate = :answered(given) })
+}
+
+// Answers each of a question's waiting parts, except those that were sent up to a board where the
+// caller isn't a delegate.
+pub fn answer_all(edit state: State, tx: Tx, id: Str, text: NewAnswerText) {
+  _ = access.sign_as_delegate(state, tx, error.found(state.questions.get(id)).board)
+  waiting = parts_of(state.questions, state.shares, id).waiting
+  if waiting.is_empty() {
+    fail error.conflict("that question has been answered", code: "already_answered")
+  }
+
+  for part in access.parts_to_answer(state, tx, waiting) { answer(edit state, tx, part, text) }
 }
 
 // Fails unless the question is waiting in an inbox that the caller is a delegate for.

@@ -4,9 +4,9 @@ import server/access_test { Customer }
 import server/request_search
 import server/scenarios { Reply, TestClient, as_user }
 import ./scenes {
-  Cooperative, add_region, answer, ask, change_password, combine, created, divide, divide_for,
-  first_password, log_in, reset_password, reword, second, send_up, sign_up, with_cooperative,
-  with_server, wording,
+  Cooperative, add_region, answer, answer_all, ask, change_password, combine, created, divide,
+  divide_for, first_password, log_in, reset_password, reword, second, send_up, sign_up,
+  with_cooperative, with_server, wording,
 }
 
 with scenarios
@@ -34,6 +34,7 @@ fn set_up_region(name: Str) -> Customer {
   bundle = created(combine(delegate, [combined, other], "When?"))
   _ = created(send_up(delegate, divide_for(delegate, bundle, [[asked], [other], none])[0]))
   expect answer(delegate, parts[2], "In May.").status() == 200
+  expect answer_all(delegate, other, "In June.").status() == 200
   _ = sign_up("{name}-outsider")
   expect reset_password(office, "{name}-outsider", first_password).status() == 204
   changed = change_password(log_in("{name}-outsider"), first_password, first_password)

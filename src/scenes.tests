@@ -157,6 +157,10 @@ pub fn answer(delegate: TestClient, id: Str, text: Str) -> Reply {
   delegate.post("/questions/{id}/answer", wording(text))
 }
 
+pub fn answer_all(delegate: TestClient, id: Str, text: Str) -> Reply {
+  delegate.post("/questions/{id}/answer-all", wording(text))
+}
+
 // One field of each item in a reply's list.
 pub fn column(reply: Reply, list: Str, field: Str) -> List<Text> {
   List.filled_by(reply.int_at("{list}.size"), i => reply.text_at("{list}.{i}.{field}"))

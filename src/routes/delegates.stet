@@ -8,11 +8,17 @@ import ../inbox { inbox_of }
 import ../question { NewAnswerText, NewQuestionText, sent_in_week }
 import ../state { database }
 import ./paging { Wanted }
+import ./tracking { Report }
 import ./views { QuestionView, respond_created }
 
 pub fn add_routes(edit router: http.Router<Text>) {
   router.read("GET /boards/:id/inbox", list_inbox)
   router.write("POST /questions/:id/answer", post_answer)
+
+  // A question may have thousands of parts.
+  router.with(http.Options { cpu: 1s }, group => {
+    group.write("POST /questions/:id/answer-all", post_answer_all)
+  })
 
   // These count the supporters in a question's whole ancestry, which at the national board may be
   // most of the cooperative's.
@@ -107,5 +113,12 @@ fn post_answer(caller: SignedIn<Text>, request: Request, id: Str, new: NewAnswer
   database.write(request, caller, (state, tx) => {
     delegating.answer(edit state, tx, id, new.text)
     http.json_of(200, QuestionView(state, id))
+  })
+}
+
+fn post_answer_all(caller: SignedIn<Text>, request: Request, id: Str, new: NewAnswer) -> Response {
+  database.write(request, caller, (state, tx) => {
+    delegating.answer_all(edit state, tx, id, new.text)
+    http.json_of(200, Report(state, id, Wanted {}))
   })
 }

@@ -36,7 +36,7 @@ fn Compared.new(state: State, id: Str, earlier: Str) -> Compared {
   Compared { question: Flat(question), compared_with: earlier, changes }
 }
 
-data Report is Json {
+pub data Report is Json {
   question: QuestionView,
   status: Status,
   parts_answered: Int,
@@ -47,7 +47,7 @@ data Report is Json {
 // In a list of reports, each has this many of its parts. Its own route goes on from their `next`.
 const first_parts = Wanted { limit: 5 }
 
-fn Report.new(state: State, id: Str, wanted: Wanted) -> Report {
+pub fn Report.new(state: State, id: Str, wanted: Wanted) -> Report {
   // A report says `answered` just when every part has an answer.
   claim if state.is_valid() {
     (result.status is :answered) == is_fully_answered(state.questions, state.shares, id)
