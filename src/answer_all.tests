@@ -1,4 +1,5 @@
 // Answering all of a question's parts in one request, through the real server.
+import tasks
 import server/scenarios { Reply, TestClient, kill, start }
 import ./scenes {
   Cooperative, answer, answer_all, ask, column, combine, created, divide, divide_for, refusal,
@@ -184,5 +185,62 @@ test "parts beyond the report's first page are answered too" {
     reply = answer_all(creek.dee, creek.a, "In May.")
     expect progress(reply) == ("answered", 40, 0) and reply.body == creek.report(creek.a).body
     expect creek.coop.inbox(creek.coop.creek).is_empty()
+  })
+}
+
+test "when delegates answer at the same time, no answer that was accepted is replaced" {
+  with_creek(creek => {
+    parts = divide(creek.dee, creek.a, ["P?", "Q?", "R?"])
+    (don, dot) =
+      (creek.coop.delegate("don", creek.coop.creek), creek.coop.delegate("dot", creek.coop.creek))
+    statuses = simulate(only: [], () => tasks.map_index(3, i => {
+      reply = match i {
+        0 => answer_all(creek.dee, creek.a, "Dee's.")
+        1 => answer_all(don, creek.a, "Don's.")
+        else => answer(dot, parts[0], "Dot's.")
+      }
+
+      reply.status()
+    }))
+
+    expect statuses[..2].sorted() == [200, 409] and statuses[2] is 200 | 409
+    rest = if statuses[0] == 200 { "Dee's." } else { "Don's." }
+    first = if statuses[2] == 200 { "Dot's." } else { rest }
+    expect of_parts(creek.report(creek.a), "answer.text") == [first, rest, rest]
+  })
+}
+
+test "a part that's sent up at the same time is either answered or sent" {
+  with_creek(creek => {
+    parts = divide(creek.dee, creek.a, ["P?", "Q?"])
+    don = creek.coop.delegate("don", creek.coop.creek)
+    statuses = simulate(only: [], () => tasks.map_index(2, i => {
+      reply = if i == 0 {
+        answer_all(creek.dee, creek.a, "In May.")
+      } else {
+        send_up(don, parts[0])
+      }
+
+      reply.status()
+    }))
+
+    left = progress(creek.report(creek.a))
+    expect (statuses == [200, 409] and left == ("answered", 2, 0))
+      or (statuses == [200, 201] and left == ("partly_answered", 1, 1))
+  })
+}
+
+test "whatever fails, all the parts are answered or none is, and a retry succeeds" {
+  set_time_limit(5m)
+  with_creek(creek => {
+    _ = divide(creek.dee, creek.a, ["P?", "Q?", "R?"])
+    retrying = creek.dee.with_header("idempotency-key", "answer")
+    reply = simulate(() => answer_all(retrying, creek.a, "In May."))
+
+    left = progress(creek.report(creek.a))
+    expect left == ("answered", 3, 0)
+      or (left == ("unanswered", 0, 3) and reply.end is not :status(200))
+    retried = answer_all(retrying, creek.a, "In May.")
+    expect of_parts(retried, "answer.text") == List.filled(3, "In May.")
   })
 }

@@ -14,6 +14,9 @@ const national = 3
 const weekly_limit = 2
 const growers = 5
 
+// Dee is a delegate on every board, and Lou on just these.
+const lous_boards: List<Int> = [0, national]
+
 fn parent_of(board: Int) -> Int { max(board + 1, 2) }
 
 data Entry {
@@ -27,10 +30,11 @@ data Entry {
   asker: Int? = none,
   seconders: Set<Int> = Set(),
   is_replaced: Bool = false,
-  is_answered: Bool = false,
+  answer: Text? = none,
 }
 
-fn Entry.is_waiting(self) -> Bool { not @is_replaced and not @is_answered }
+fn Entry.is_answered(self) -> Bool { @answer is not none }
+fn Entry.is_waiting(self) -> Bool { not @is_replaced and not @is_answered() }
 
 // Hour 0 is the start of a Monday. `sends` has a board and a week for each question that was sent.
 data Model { hour: Int = 0, entries: List<Entry> = [], sends: List<(Int, Int)> = [] }
@@ -52,8 +56,8 @@ fn Model.parts(self, at: Int) -> List<Entry> {
 
 fn Model.status(self, at: Int) -> Status {
   parts = @parts(at)
-  if parts.all(part => part.is_answered) { return :answered }
-  if parts.any(part => part.is_answered) { :partly_answered } else { :unanswered }
+  if parts.all(part => part.is_answered()) { return :answered }
+  if parts.any(part => part.is_answered()) { :partly_answered } else { :unanswered }
 }
 
 fn Model.waiting(self) -> List<Int> {
@@ -105,6 +109,10 @@ fn empty_boards() -> State {
 
     state.boards.put("{board}", Board { name: "Board", tier, uplink })
     state.seats.put(("{board}", "dee"), Seat { name: "dee", role: :delegate })
+    if lous_boards.has(board) {
+      state.seats.put(("{board}", "lou"), Seat { name: "lou", role: :delegate })
+    }
+
     if tier is not :local { continue }
     for grower in 0..growers {
       state.seats.put(("{board}", "{grower}"), Seat { name: "{grower}", role: :grower })
@@ -218,9 +226,37 @@ fn act_as_delegate(edit state: State, edit model: Model, edit rng: random.Rng) {
     }
     else => {
       answer(edit state, tx, id, "Because.")
-      model.entries[at].is_answered = true
+      model.entries[at].answer = "Because."
     }
   }
+}
+
+// Dee or Lou tries to answer all of any question, in words that no other answer has.
+fn answer_all_of_any(edit state: State, edit model: Model, edit rng: random.Rng) {
+  if model.entries.is_empty() { return }
+  (member, boards) = if rng.below(3) == 0 {
+    ("dee", [0, 1, 2, 3][..])
+  } else {
+    ("lou", lous_boards[..])
+  }
+
+  (tx, text, before) = (model.tx(member), "At hour {model.hour}.", copy state)
+  at = rng.below(model.entries.size)
+  Entry { id, board, .. } = model.entries[at]
+  waiting = model.parts(at).filter(part => part.is_waiting())
+  own = waiting.filter(part => boards.has(part.board)).map(part => part.id)
+  if boards.has(board) and waiting.is_empty() {
+    expect answer_all(edit state, tx, id, text) fails error.Error { status: 409, .. }
+  } else if not boards.has(board) or own.is_empty() {
+    expect answer_all(edit state, tx, id, text) fails error.Error { status: 403, .. }
+  } else {
+    answer_all(edit state, tx, id, text)
+    for edit entry in model.entries {
+      if own.has(entry.id) { entry.answer = text }
+    }
+  }
+
+  expect_allowed(before, state, tx)
 }
 
 // The rules on counts aren't proved to let every fair change through.
@@ -233,6 +269,8 @@ fn expect_same(state: State, model: Model) {
   State { questions, shares, .. } = state
   for at, entry in model.entries {
     expect stored(questions, entry.id).supporters == model.supporters(entry)
+    fate = stored(questions, entry.id).fate
+    expect entry.answer == if fate is :answered(given) { some(given.text) } else { none }
     parts = parts_of(questions, shares, entry.id)
     expect parts.status() == model.status(at)
     expect (parts.answered + parts.waiting).sorted() == model.parts(at).map(part => part.id)
@@ -268,6 +306,7 @@ test "supporters, statuses, positions and limits agree with the model" (seed: u3
       }
     }
 
+    answer_all_of_any(edit state, edit model, edit rng)
     expect_same(state, model)
   }
 }
@@ -302,6 +341,12 @@ test "parts that are divided and combined again and again agree with the model" 
   }
 
   expect_same(state, model)
+  for _ in 0..3 {
+    model.hour += 6
+    answer_all_of_any(edit state, edit model, edit rng)
+  }
+
+  expect_same(state, model)
 }
 
 test "a delegate writes at most 5,000 questions a week, and can still answer" {
@@ -314,6 +359,7 @@ test "a delegate writes at most 5,000 questions a week, and can still answer" {
 
   expect reword(edit state, edit tx, waiting[250], "How?") fails error.Error { status: 409, .. }
   answer(edit state, tx, waiting[251], "Because.")
+  answer_all(edit state, tx, waiting[249], "Because.")
   tx = Model { hour: 7 * 24 }.tx("dee")
   _ = reword(edit state, edit tx, waiting[250], "How?")
 }
