@@ -82,5 +82,11 @@
   who did that all week could add gigabytes. The office can unseat one who fills the store.
 - Only that quota limits how often a question is divided. A second updates every part while other
   writes wait, which takes about 0.15 s for 5,000 parts. At 80,000 it's refused with 422, and 100
-  reports that lead to the question take 15 s to list.
+  reports that lead to the question take 15 s to list. Giving or withdrawing a second gets 413 if
+  the parts and their answers come to over 64 MiB.
+- Each part keeps its own copy of an answer. Answering all of a question is refused whole, with 413
+  or 422, past 64 MiB or about a second's work. That's about 2,000 parts with the longest answer, or
+  20,000 with a short one, so answer such a question a branch at a time.
+- If the report from answering all of a question is over about 1 MiB, a repeat under the same
+  `Idempotency-Key` gets 409 `already_done`.
 - In a list of reports, each has its first five parts. `GET /questions/:id?from=` gives the rest.

@@ -48,6 +48,20 @@ pub fn enter(route: Str, name: Str, password: Str = first_password) -> web.Clien
   client
 }
 
+// Returns a local board, on which these members are delegates.
+pub fn set_up_boards(delegates: [Str]) -> Text {
+  office = enter("login", "office")
+  var board = office.post_json<Made>("/boards", `{"name":"Nation"}`).id
+  for name in ["Plains", "Creek"] {
+    body = json.object().put("name", name).put("parent", board).put("weekly_limit", 1).finish()
+    board = office.post_json<Made>("/boards", body).id
+  }
+
+  seat = web.Request { method: "PUT", body: :json(`{"role":"delegate"}`) }
+  for name in delegates { _ = office.request("/boards/{board}/seats/{name}", seat) }
+  board
+}
+
 pub fn wording(text: Str) -> Text { json.object().put("text", text).finish() }
 
 // Asks as many questions as one grower may in a week.

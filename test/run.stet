@@ -2,25 +2,11 @@
 import exec
 import json { Json }
 import web
-import ./driver { Joined, Listed, Made, ask_quota, enter, start, stop, wording }
+import ./driver { Joined, Listed, Made, ask_quota, enter, set_up_boards, start, stop, wording }
 
 data Divided is Json { parts: List<Made> }
 data Report is Json { status: Text, parts_answered: Int }
 data Reports is Json { items: List<Report>, next: Text? }
-
-// Returns a local board, on which these members are delegates.
-fn set_up_boards(delegates: [Str]) -> Text {
-  office = enter("login", "office")
-  var board = office.post_json<Made>("/boards", `{"name":"Nation"}`).id
-  for name in ["Plains", "Creek"] {
-    body = json.object().put("name", name).put("parent", board).put("weekly_limit", 1).finish()
-    board = office.post_json<Made>("/boards", body).id
-  }
-
-  seat = web.Request { method: "PUT", body: :json(`{"role":"delegate"}`) }
-  for name in delegates { _ = office.request("/boards/{board}/seats/{name}", seat) }
-  board
-}
 
 // Has the office reset a member's password, which they then change. Both are as long as can be.
 fn recover(name: Str) -> web.Client {
