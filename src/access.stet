@@ -24,8 +24,21 @@ pub fn sign_as_delegate(state: State, tx: Tx, board: Str) -> Signature {
   fail error.forbidden("only the board's own delegates may do that", code: "not_a_delegate")
 }
 
+pub spec fn is_delegate(state: State, tx: Tx, board: Str) -> Bool {
+  state.seats.row((board, tx.user_id))?.role is some(:delegate)
+}
+
 // Of these parts, those at the boards where the caller is a delegate. Fails if there are none.
 pub fn parts_to_answer(state: State, tx: Tx, parts: [QuestionId]) -> List<QuestionId> {
+  claim if succeeds {
+    every part: Text {
+      result.has(part)
+        == (parts.has(part)
+          and state.questions.row(part) is some(row)
+          and is_delegate(state, tx, row.board))
+    }
+  }
+
   own = parts.filter(part => {
     state.seats.get((stored(state.questions, part).board, tx.user_id))?.role == :delegate
   })

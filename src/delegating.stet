@@ -2,10 +2,10 @@
 // new ones in their place, linked both ways. An answer ends the line.
 import error
 import server/saved_state { Tx }
-import ./access
+import ./access { is_delegate }
 import ./blank { is_blank }
 import ./board { no_board_above }
-import ./carrying { Share, is_sound }
+import ./carrying { Share, carries, is_sound }
 import ./dividing { share_out }
 import ./progress { parts_of }
 import ./question {
@@ -113,13 +113,57 @@ pub fn answer(edit state: State, tx: Tx, id: Str, text: NewAnswerText) {
 // Answers each of a question's waiting parts, except those that were sent up to a board where the
 // caller isn't a delegate.
 pub fn answer_all(edit state: State, tx: Tx, id: Str, text: NewAnswerText) {
+  // Only a delegate of the question's own board may do this.
+  claim if succeeds {
+    (old state).questions.row(id) is some(question) and is_delegate(old state, tx, question.board)
+  }
+
+  // Every part that waits in one of the caller's inboxes gets these words.
+  claim if succeeds and is_sound((old state).questions, (old state).shares) {
+    every part: Text {
+      if carries((old state).questions, (old state).shares, part, id)
+          and (old state).questions.row(part) is some(was)
+          and was.fate is :waiting
+          and is_delegate(old state, tx, was.board) {
+        state.questions.row(part)?.fate is some(:answered(given)) and given.text == text
+      }
+    }
+  }
+
+  // What's only for others is left alone.
+  claim if is_sound((old state).questions, (old state).shares) {
+    every other: Text {
+      if not carries((old state).questions, (old state).shares, other, id) {
+        state.questions.row(other) == (old state).questions.row(other)
+      }
+    }
+  }
+
+  // No answer is replaced, and no question is made.
+  claim every key: Text {
+    if (old state).questions.row(key)?.fate is not some(:waiting) {
+      state.questions.row(key) == (old state).questions.row(key)
+    }
+  }
+
   _ = access.sign_as_delegate(state, tx, error.found(state.questions.get(id)).board)
   waiting = parts_of(state.questions, state.shares, id).waiting
   if waiting.is_empty() {
     fail error.conflict("that question has been answered", code: "already_answered")
   }
 
-  for part in access.parts_to_answer(state, tx, waiting) { answer(edit state, tx, part, text) }
+  parts = access.parts_to_answer(state, tx, waiting)
+  for at, part in parts {
+    invariant every key: Text {
+      if parts[..at].has(key) {
+        state.questions.row(key)?.fate is some(:answered(given)) and given.text == text
+      } else {
+        state.questions.row(key) == (old state).questions.row(key)
+      }
+    }
+
+    answer(edit state, tx, part, text)
+  }
 }
 
 // Fails unless the question is waiting in an inbox that the caller is a delegate for.
