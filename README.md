@@ -91,6 +91,24 @@ link.
 **The service can't judge whether a part's words suit those whom it names,** so a delegate can still
 name too many, and give a part support and a wait that it hasn't earned. Its `/askers` shows whom.
 
+## Answering in one go
+
+`/answer` takes only a question that's waiting. `/answer-all` takes any id that a grower quotes,
+even if it has since been reworded, combined or divided, and gives one answer to each part in its
+report that's still waiting:
+
+```sh
+seed=$(call "$ann" POST "/boards/$creek/questions" '{"text":"Is there seed?"}' | pick id)
+call "$dee" POST "/questions/$seed/divide" '{"parts":["Wheat seed?","Oat seed?"]}' > /dev/null
+call "$dee" POST "/questions/$seed/answer-all" '{"text":"From March."}' | pick status
+```
+
+Parts that have an answer keep it, and if none is waiting, the request gets 409 `already_answered`.
+A part that's also for other askers is answered for them too. It uses no send and no quota.
+
+**A part that has been sent up is left for the board that holds it,** unless you're a delegate there
+too, so the report may come back `partly_answered`. If only such parts are waiting, you get 403.
+
 ## Routes
 
 | Route | Who | What |
@@ -111,6 +129,7 @@ name too many, and give a part support and a wait that it hasn't earned. Its `/a
 | `POST /questions/:id/divide` | its board's delegates | `{parts: […]}`, each a text or `{text, for: [id, …]}` |
 | `POST /questions/:id/send` | its board's delegates | Sends it to the board above |
 | `POST /questions/:id/answer` | its board's delegates | `{text}` |
+| `POST /questions/:id/answer-all` | its board's delegates | `{text}` answers its waiting parts, and gets its report |
 | `GET /boards/:id/seats` | members | Who sits on it |
 | `GET /boards/:id/questions` | members | What its growers have asked, newest first |
 | `GET /boards/:id/inbox` | members | What's waiting, ranked by supporters plus days waited |
@@ -179,6 +198,11 @@ move only as the caller's support does. A new question has its source's count, o
 one between the largest of its sources' and their sum. A part for only some askers has from 1 to its
 source's. Each division is also checked for parts that together carry just what the whole did.
 
+Proved of the function behind `/answer-all`:
+- It succeeds only for a delegate of the question's own board. Then every part of the question that
+  was waiting at a board where they're a delegate has an answer in the words that it was given.
+- It makes no question, and changes none that has an answer or that doesn't carry this one.
+
 Proved of what's shown:
 - A report says `answered` just when every part that carries it has an answer. Finding the parts
   misses none, and adds none from elsewhere. Whether it says `unanswered` or `partly_answered`
@@ -192,9 +216,9 @@ Proved of what's shown:
   correctly, which is only tested.
 
 The proofs stop at those lists and records. Only tested: that each route sends the right one, their
-paging and JSON, who may read, which refusal a division gets, the quotas, the word changes,
-simultaneous requests, and crashes and disk faults. Counts, statuses, ranks and limits are also
-compared with a plain model over long random runs.
+paging and JSON, who may read, which refusal a division or `/answer-all` gets, the quotas, the word
+changes, simultaneous requests, and crashes and disk faults. Counts, statuses, answers, ranks and
+limits are also compared with a plain model over long random runs.
 
 Passwords and the replacing of the office are only tested, including under races and crashes, and
 against a model of who can sign in. The compiler does check which modules may set a password or
@@ -205,5 +229,7 @@ restarted in half a second. The slowest step without a `for`, on one national qu
 them all, took 80 ms. With 300,000 accounts, a start that replaced the office took a second.
 
 With 5,000 originals and 25,000 seconds behind a national question, dividing it into 20 parts of 250
-took 0.1 s, and into 20 that each name all but one, 0.6 s. A second or a page of 100 reports then
-took up to 30 ms.
+took 0.1 s. A second or a page of 100 reports then took up to 30 ms. Sixteen divisions of 512 KiB
+at once took the service from 20 MB to 100 MB.
+
+Answering 4,751 parts in one go took 0.2 s with a short text, and 1,901 with the longest, 0.7 s.

@@ -6,6 +6,9 @@
 // - A question is marked answered while a part waits. progress.stet works that out from the parts.
 // - A division leaves a question without a part, or gives a part a stranger's support or wait.
 //   dividing.stet refuses the first, and `State.rules` checks what each part carries.
+// - Answering all of a question replaces an answer, or reaches a part that's only for others or is
+//   in another board's inbox. `answer_all` in delegating.stet is proved not to do the first two,
+//   and `State.rules` refuses the first and the last.
 // - A question ranks below a weaker one, or shows a wrong position. inbox.stet has those proofs.
 // - A question is lost, rewritten, cut off from its ancestry or taken from its asker, a wait is
 //   restarted, a signature is forged, a board passes its limit, something blank is written, or
