@@ -157,23 +157,24 @@ that were already made stay apart, and each counts as a supporter.
 ## What's proved, and what's tested
 
 Every proof trusts the library's store and sign-in, and says nothing of a request that panics, which
-saves nothing. That a fair request is accepted, and that it saves the words, the `for` or the second
-that were sent, is only tested.
+saves nothing. It's only tested that a fair request is accepted, and that it saves the words or the
+second that were sent.
 
-A part that's for only some askers is saved with a list of what it carries, and the proofs go by
-that list. The function that makes it is proved to list just the originals that the part's ids stand
-for. Which of the steps between those and the part it lists is only tested, against a plain model.
-So for a question that isn't an original, it's only tested that the right parts are in its report
-and get its seconds.
+A part that's for only some askers is saved with a **list** of the earlier questions that it
+carries. The proofs about counts, waits, reports and `/answer-all` trust those lists. The function
+that makes them is proved to pick just the originals that a part's ids stand for. Two things are
+only tested: that each part is saved with the right list for its `for`, and which later steps are
+listed beside the originals. For a question that isn't an original, those steps decide which parts
+are in its report, get its seconds and are reached by `/answer-all`.
 
 Proved of every route, and also checked at each change:
 - No question's words, signature or sources are changed, no answer is changed, and neither is
   removed.
 - A question that leaves an inbox unanswered gives way to one or more that wait and point back to
   it. A new question's sources were all waiting, and now point on to it.
-- A new question's wait is the longest of its sources', or starts when it's asked. For a part that's
-  for only some askers, it's that of the oldest original on its list.
-- Only a new part gets such a list, and none is changed or removed.
+- An original's wait starts when it's asked. A part with a list has the wait of the oldest original
+  on it, and any other question has the longest of its sources' waits.
+- A part gets its list only when it's made, and no list is changed or removed.
 - A question changes board only by being sent to the one above, in the same words, and within the
   limit for that week, which runs from Monday at 00:00 UTC.
 - Every question starts out waiting, and only its board's delegates answer or replace it.
@@ -186,17 +187,16 @@ Proved of every route, and also checked at each change:
   ever changes.
 
 Proved of all the data, from an empty store and after any number of changes. Nothing reads the saved
-rows to confirm these:
-- Each question's count is exactly the growers who asked or seconded anything that it carries,
-  once each, however seconds come and go.
+rows to confirm these, even those that an earlier release saved:
+- A question's supporters are exactly the growers who asked or seconded anything that it carries.
+  Each counts once, however seconds come and go.
 - Every link of ancestry goes both ways, and every question has a part that carries it and is
   waiting or answered. No part carries an earlier question that its source didn't.
-- Every question that a member asked is in the list that `GET /me/questions` pages through.
+- Every question that a member asked is among those that `GET /me/questions` pages through.
 
-Counts also have a cheaper check at each change, which is tested and not proved. A stored count may
-move only as the caller's support does. A new question has its source's count, or if it's combined,
-one between the largest of its sources' and their sum. A part for only some askers has from 1 to its
-source's. Each division is also checked for parts that together carry just what the whole did.
+Each change also gets three quick checks, which are tested and not proved. A count may move only as
+the caller's own support does, a new question's count has to be possible given its sources' counts,
+and a division's parts together have to carry just what the whole did.
 
 Proved of the function behind `/answer-all`:
 - It succeeds only for a delegate of the question's own board. Then every part of the question that
@@ -204,21 +204,21 @@ Proved of the function behind `/answer-all`:
 - It makes no question, and changes none that has an answer or that doesn't carry this one.
 
 Proved of what's shown:
-- A report says `answered` just when every part that carries it has an answer. Finding the parts
-  misses none, and adds none from elsewhere. Whether it says `unanswered` or `partly_answered`
-  otherwise, and its exact numbers of parts, are only tested.
-- An inbox has just the questions that wait at its board, with the highest score first. None is
-  behind one that has fewer supporters and has waited less. That each is listed once, and the order
-  of ties in the list, are only tested.
-- A question shows its stored count, and a position just while it waits. Its `rank` is the number in
-  its inbox with a higher score, plus its place by id among those that tie, and `out_of` is the
-  number waiting there. Those two proofs suppose that the store counts a range of an index
-  correctly, which is only tested.
+- A report says `answered` just when all of the question's parts have an answer. That it lists and
+  counts all of those parts and no others, and which other status it gives, are only tested.
+- An inbox has just the questions that wait at its board, with the highest score (supporters plus
+  days waited) first. None is behind one that has fewer supporters and has waited less. That each
+  appears once, and the order of ties, are only tested.
+- A question shows its saved number of supporters, its answer's words if it has one, and a position
+  just while it waits. That it shows its own saved words, signatures and sources is only tested.
+- A position's `rank` is the number in its inbox with a higher score, plus its place by id among
+  those that tie, and `out_of` is the number waiting there. This relies on the store's counting,
+  which is only tested.
 
-The proofs stop at those lists and records. Only tested: that each route sends the right one, their
-paging and JSON, who may read, which refusal a division or `/answer-all` gets, the quotas, the word
-changes, simultaneous requests, and crashes and disk faults. Counts, statuses, answers, ranks and
-limits are also compared with a plain model over long random runs.
+The rest is only tested: that each route sends the right report, inbox or question, what `/history`,
+`/ancestry` and `/askers` show, paging and JSON, who may read, which refusal a request gets, the
+quotas, the word changes, simultaneous requests, and crashes and disk faults. Counts, statuses,
+answers, ranks and limits are also compared with a plain model over long random runs.
 
 Passwords and the replacing of the office are only tested, including under races and crashes, and
 against a model of who can sign in. The compiler does check which modules may set a password or
