@@ -49,3 +49,52 @@ These follow README.md and NOTES.md, but could hurt someone. The worst is first.
 6. **Two members' signatures can look the same.** "аnn" with a Cyrillic "а" can join and be seated
    beside "ann", and a signature shows only the name, board and time.
 7. **A grower who has lost their seat can't withdraw a second** (403), and it goes on counting.
+
+## 2027-01-08, at 9c1690f: no bug found
+
+This looked where the review above didn't, again on the built server, over HTTP.
+
+- **Time,** by moving the server's clock: limits on sends and the quota on asking on each side of
+  Monday 00:00 UTC, 40 sends across that midnight, a restart, a skipped week and a clock set back.
+  Also ranks a minute each side of a day's wait, and how long tokens and `Idempotency-Key`s last.
+- **No room:** with writes failing for a full disk, and with syncs failing, `/answer-all` and other
+  writes were refused and reads went on. A retry then worked, and survived a restart. With memory
+  full, the office could still unseat a delegate.
+- **Upgrades:** eight random histories, saved by the releases at ce8ac83 and bd02629, showed the
+  same reports, histories, ancestry and inboxes in this one, and took 250 more steps each. Those
+  releases refuse data that has a part with a list. A new office shuts both of two older ones.
+- **Size:** 100 reports with 500 comparisons of unrelated 1,000-character texts took 0.1 s. A bundle
+  that took in 8,000 originals one at a time was divided with `for` in 0.8 s. A grower's 5,400th
+  second took 0.06 s, and an inbox of 12,000 paged with every rank in turn.
+- **Input:** 39 odd names, of which each that could join was seated, reset and unseated. Also
+  misspelled and doubled `for`s, extreme limits, very long ids, wrong methods, an office that holds
+  a seat when it's replaced, and the settings for a proxy.
+
+### For the owner to decide
+
+None of these lost data or gave a wrong answer. The worst is first, and the seven above still stand.
+
+1. **An account with no seat can still take gigabytes of memory.** The last ticket cut a division's
+   body to 512 KiB for this reason, and README.md's figure for 16 bodies holds. But one account may
+   send many more at once. Each was `{"parts":["a",{"text":"a","for":["","",…]}]}`, filled to
+   512 KiB, and got 404. With 200 at once the service went from 20 MB to 1 GB, and with 500 to
+   nearly 3 GB. Members were still served, and the memory came back within 25 s. It stayed within
+   `STET_MEMORY` when that was set, but README.md doesn't mention that setting. The office can't
+   stop such an account, since it has no seat to lose.
+2. **One grower can store hundreds of megabytes, outside any quota.** Bob withdrew a second that he
+   had never given, from a question whose answer was 8,000 "🌾", each time under a new
+   `Idempotency-Key`. Each reply is kept. His 20,000 requests took 14 s and added about 670 MB to
+   both memory and disk, which stayed after he was unseated and after a restart. A caller may use
+   100,000 keys a day, and they last a day. With `STET_MEMORY=512M` it stopped growing at about
+   half of that, and others could still write.
+3. **The office may be unable to reset a password when memory is nearly full.** With
+   `STET_MEMORY=128M`, a reset got 503 from shortly before the store filled, and still did after a
+   restart. Logging in and `POST /me/password` went on working, so whoever had a stolen password
+   could go on using it. With 512M, the reset worked.
+4. **One huge question stops its asker seconding any other.** NOTES.md gives a limit on seconding
+   the divided question itself. But once Ann's question had been divided into 240,000 parts, her
+   second on Bob's undivided one got 422. At 160,000 it worked. It takes 48 weeks of one delegate's
+   quota to get there.
+5. **Tokens and retries run out, and neither README.md nor NOTES.md says so.** A token got 401 after
+   31 days. A question that was repeated under the same `Idempotency-Key` after 25 hours was asked a
+   second time, though README.md says only that a key makes a write safe to retry.
