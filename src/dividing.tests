@@ -3,8 +3,8 @@ import json
 import tasks
 import server/scenarios { Reply, TestClient, kill, move_clock, start }
 import ./scenes {
-  Cooperative, answer, ask, column, combine, created, divide_for, refusal, second, send_up,
-  try_dividing, with_cooperative,
+  Cooperative, answer, answer_all, ask, column, combine, created, divide, divide_for, refusal,
+  second, send_up, try_dividing, with_cooperative,
 }
 
 with scenarios
@@ -227,6 +227,69 @@ test "of several who would have no part, the refusal names the oldest" {
     all = created(combine(creek.dee, [e, creek.b, creek.a], "All?"))
     expect try_dividing(creek.dee, all, [[e], [e]]).text_at("message")
       == "no part is for the question {creek.a}"
+  })
+}
+
+// Divides `a` into two plain texts, of which Bob seconds the first, and Cyd the second.
+fn Creek.halve(self) -> (Text, Text) {
+  halves = divide(@dee, @a, ["Drying?", "Rail?"])
+  expect second(@bob, halves[0]).status() == 200 and second(@cyd, halves[1]).status() == 200
+  (halves[0], halves[1])
+}
+
+test "a part for one half of a question gets neither the other's support nor its answer" {
+  with_creek(creek => {
+    (a, (p, q)) = (creek.a, creek.halve())
+    z = created(combine(creek.dee, [p, q], "Both?"))
+    parts = divide_for(creek.dee, z, [[p], [q]])
+    (x, y) = (parts[0], parts[1])
+    expect creek.supporters(parts) == [2, 2]
+    expect answer_all(creek.dee, p, "Propane is up.").status() == 200
+    expect second(creek.eve, q).status() == 200
+
+    for _ in 0..2 {
+      expect creek.supporters(parts) == [2, 3]
+      expect parts.all(part => creek.listed(part, "askers") == [a])
+      expect creek.parts(p) == [x] and creek.listed(p, "history") == [z, x]
+      expect creek.parts(q) == [y] and creek.parts(a) == parts and creek.parts(z) == parts
+      expect [p, q, a].map(id => creek.status(id)) == ["answered", "unanswered", "partly_answered"]
+      kill()
+      start([])
+    }
+  })
+}
+
+test "each half needs a part, and naming their original doesn't bring a lost half back" {
+  with_creek(creek => {
+    (a, (p, q)) = (creek.a, creek.halve())
+    z = created(combine(creek.dee, [p, q], "Both?"))
+    left_out = try_dividing(creek.dee, z, [[p], [p]])
+    expect refusal(left_out) == "409 left_out" and left_out.text_at("message").contains(q)
+
+    parts = divide_for(creek.dee, z, [[p], [a]])
+    (x, y) = (parts[0], parts[1])
+    expect creek.supporters(parts) == [2, 3] and creek.parts(p) == parts and creek.parts(q) == [y]
+
+    expect refusal(try_dividing(creek.dee, x, [[q], none])) == "409 not_behind"
+    expect creek.supporters(divide_for(creek.dee, x, [[a], [a]])) == [2, 2]
+    expect creek.parts(q) == [y]
+  })
+}
+
+test "two bundles that each have half of a question come apart again at the board above" {
+  with_creek(creek => {
+    (a, (p, q)) = (creek.a, creek.halve())
+    (b, c) = (ask(creek.bob, creek.coop.creek, "Gas?"), ask(creek.cyd, creek.coop.creek, "Cars?"))
+    d = created(combine(creek.dee, [p, b], "Drying?"))
+    r = created(combine(creek.dee, [q, c], "Rail?"))
+    expect second(creek.eve, r).status() == 200
+    u = created(send_up(creek.dee, created(combine(creek.dee, [d, r], "All?"))))
+    parts = divide_for(creek.rae, u, [[d], [r]])
+    (x, y) = (parts[0], parts[1])
+
+    expect creek.supporters(parts) == [2, 3]
+    expect creek.listed(x, "askers") == [a, b] and creek.listed(y, "askers") == [a, c]
+    expect [d, b, r, c, a].map(id => creek.parts(id)) == [[x], [x], [y], [y], parts]
   })
 }
 

@@ -1,0 +1,35 @@
+// Opens data that was saved when an id in `for` only picked originals. In before_narrowing/, Ann's
+// question was divided into P and Q, which Bob and Cyd seconded. Dee combined the two, and divided
+// that into a part for each.
+import io
+import json { Json }
+import ./driver { Made, NamedPart, Part, divide_for, enter, start, stop }
+
+const saved = embed "before_narrowing/"
+
+data Linked is Json { became: List<Text> }
+data Parts is Json { items: List<Part> }
+data Report is Json { question: Linked, parts: Parts }
+data Reports is Json { items: List<Report> }
+
+fn main() {
+  io.make_private_folders("data")
+  for (name, bytes) in saved { io.save_private("data/{name}", bytes) }
+  server = start()
+
+  report = enter("login", "ann").get_json<Reports>("/me/questions").items[0]
+  (halves, parts, dee) = (report.question.became, report.parts.items, enter("login", "dee"))
+  if parts.map(part => part.supporters) != [3, 3] { panic("an old part has lost a supporter") }
+  for half in halves {
+    if dee.get_json<Report>("/questions/{half}").parts.items != parts {
+      panic("an old part has left a report")
+    }
+  }
+
+  named = halves.map(half => NamedPart { text: "Part?", named: [half] })
+  if divide_for(dee, parts[0].id, named).map(made => made.supporters) != [2, 2] {
+    panic("an old part's own parts have the wrong supporters")
+  }
+
+  stop(server)
+}
