@@ -68,28 +68,49 @@ fn Model.originals_behind(self, questions: [Int]) -> Set<Int> {
   Set.of(questions.flat_map(at => @entries[at].originals.keys()))
 }
 
-fn Model.replace(edit self, sources: [Int], id: Str, board: Int) {
-  @add(sources, id, board, @originals_behind(sources))
-}
+// The originals that a question would be for, and the earlier questions that it would carry.
+data Inherited { originals: Set<Int>, carried: Set<Int> }
 
-fn Model.add(edit self, sources: [Int], id: Str, board: Int, originals: Set<Int>) {
-  var behind = Set.of([@entries.size]), carried = Set.of([@entries.size])
-  for source in sources {
-    behind.add_all(@entries[source].behind)
-    @entries[source].is_replaced = true
-  }
-
-  // It carries a question if steps lead here from that, and all are for one same original.
+// A question can carry one that its sources do, if steps lead here from that which are all for one
+// same original.
+fn Model.inherit(self, sources: [Int], originals: Set<Int>) -> Inherited {
+  var carried = Set<Int>()
   for original in originals {
     var way = Set.of(sources)
     for at, entry in reverse @entries {
       if way.has(at) and entry.originals.has(original) {
-        carried.add(at)
+        if sources.any(source => @entries[source].carried.has(at)) { carried.add(at) }
         way.extend(entry.sources)
       }
     }
   }
 
+  Inherited { originals, carried }
+}
+
+// Of those, a part carries only what carries, or is carried by, a question that it names.
+fn Model.part_for(self, whole: Int, named: [Int]) -> Inherited {
+  var part = @inherit([whole], @originals_behind(named).intersection(@entries[whole].originals))
+  part.carried.retain(at => named.any(name => {
+    @entries[at].carried.has(name) or @entries[name].carried.has(at)
+  }))
+
+  part
+}
+
+fn Model.replace(edit self, sources: [Int], id: Str, board: Int) {
+  carried = Set.of(sources.flat_map(source => @entries[source].carried.keys()))
+  @add(sources, id, board, Inherited { originals: @originals_behind(sources), carried })
+}
+
+fn Model.add(edit self, sources: [Int], id: Str, board: Int, inherited: Inherited) {
+  var behind = Set.of([@entries.size])
+  for source in sources {
+    behind.add_all(@entries[source].behind)
+    @entries[source].is_replaced = true
+  }
+
+  (originals, carried) = (inherited.originals, inherited.carried.union(Set.of([@entries.size])))
   @entries.push(Entry { id, board, hour: @hour, behind, sources, originals, carried })
 }
 
@@ -164,23 +185,25 @@ fn plain_parts(id: Str, count: Int) -> List<Part> {
   List.filled(count, Part { text: "Part?", named: [id] })
 }
 
-// Mostly names the question's ancestry, but now and then any question at all.
+// Mostly names what the question carries, but now and then its ancestry or any question at all.
 fn divide_somehow(edit state: State, edit model: Model, edit rng: random.Rng, at: Int) {
   var tx = model.tx("dee")
   whole = model.entries[at]
   named = List.filled_by(2 + rng.below(2), _ => List.filled_by(1 + rng.below(3), _ => {
-    if rng.below(30) == 0 { return rng.below(model.entries.size) }
-    pool = if rng.below(3) == 0 { whole.behind.keys() } else { whole.originals.keys() }
+    pool = match rng.below(30) {
+      0 => return rng.below(model.entries.size)
+      1..=3 => whole.behind.keys()
+      4..=16 => whole.carried.keys()
+      else => whole.originals.keys()
+    }
+
     rng.choice(pool) else panic("it's for someone")
   }))
 
   parts = named.map(ids => Part { text: "Part?", named: ids.map(i => model.entries[i].id) })
-  owned = named.map(ids => model.originals_behind(ids).intersection(whole.originals))
-  is_stray = named.any(ids => ids.any(i => {
-    not whole.behind.has(i) or not model.entries[i].originals.has_any(whole.originals)
-  }))
-
-  left_out = whole.originals.filter(original => not owned.any(own => own.has(original)))
+  inherited = named.map(ids => model.part_for(at, ids))
+  is_stray = named.any(ids => ids.any(i => not whole.carried.has(i)))
+  left_out = whole.carried.filter(earlier => not inherited.any(part => part.carried.has(earlier)))
   ids = divide(edit state, edit tx, whole.id, parts) catch e {
     expect e.code == if is_stray { "not_behind" } else { "left_out" }
     if is_stray { return }
@@ -190,7 +213,7 @@ fn divide_somehow(edit state: State, edit model: Model, edit rng: random.Rng, at
   }
 
   expect not is_stray and left_out.is_empty()
-  for i, id in ids { model.add([at], id, whole.board, owned[i]) }
+  for i, id in ids { model.add([at], id, whole.board, inherited[i]) }
 }
 
 fn act_as_delegate(edit state: State, edit model: Model, edit rng: random.Rng) {

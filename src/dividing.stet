@@ -49,6 +49,24 @@ pub fn share_out(
     }
   }
 
+  // Whatever else it keeps carries, or is carried by, a question that it names.
+  claim if succeeds and is_sound(questions, shares) {
+    every at in 0..named.size {
+      every earlier: Text {
+        if carries(questions, shares, id, earlier) and is_kept(result[at], earlier) {
+          is_in_line(questions, shares, named[at], earlier)
+        }
+      }
+    }
+  }
+
+  // It names only what the divided question carries.
+  claim if succeeds and is_sound(questions, shares) {
+    every ids in named {
+      every key in ids { carries(questions, shares, id, key) }
+    }
+  }
+
   if named.all(ids => ids == [id]) { return List.filled(named.size, none) }
 
   originals = originals_of(questions, shares, id)
@@ -100,6 +118,12 @@ fn carried_by_parts(
 spec fn is_kept(given: Frozen<Share>?, earlier: Str) -> Bool {
   share = given else return true
   share.carried.has(earlier)
+}
+
+spec fn is_in_line(questions: Questions, shares: Shares, ids: [QuestionId], other: Str) -> Bool {
+  any key in ids {
+    carries(questions, shares, other, key) or carries(questions, shares, key, other)
+  }
 }
 
 // Each id has to be `id` or in its ancestry, and be for one of its `originals`.
