@@ -23,8 +23,8 @@
     token or password signs in as me.
 11. Changing or resetting a password, or replacing the office, changes no seat, question, second,
     count or position.
-12. No division leaves my question without a part. A part that's only for others is never in its
-    report, and gets no support from it.
+12. No division leaves a question that I asked or seconded without a part. A part that doesn't carry
+    it is never in its report, and gets no support or answer through it.
 13. An answer that I've been given is never replaced.
 14. Answering my question leaves alone any part that's only for others.
 
@@ -74,8 +74,6 @@
 - One step combines 2 to 200 questions, or divides one into 2 to 20.
 - A request's body has up to 256 KiB. A division's has up to 512 KiB, which fits 5,000 ids in all
   beside 20 of the longest texts. One that needs more than about a second's work gets 422.
-- An id in `for` only picks originals. Naming a step doesn't bring its seconds to a part that
-  doesn't carry it.
 - In a week, a member may ask 100 questions, and a delegate's steps may make 5,000.
 - The quota counts only questions. A part for only some askers lists all that it carries, so 20
   parts that are each for nearly all of 5,000 originals keep about 11 MB of memory, and a delegate

@@ -74,19 +74,23 @@ call "$rae" POST "/questions/$sent/divide" '{"parts":[
 
 Each part has one supporter, and Ann's report has only the first.
 
-- A plain text is for everyone that the divided question is for, as are parts from earlier releases.
-- `for` names the divided question or any in its ancestry. Each id stands for the originals that
-  both it and the divided question are for, so one regional question can stand for hundreds. Ids may
-  repeat or overlap.
-- An empty or missing `for` gets 400, and an unknown id 404. One from outside the ancestry, or that
-  stands for no original, gets 409 `not_behind`. If an original would have no part, the division
-  gets 409 `left_out`, with the oldest such id in its message.
+A question **carries** itself and all that its sources carry, unless it's a part with a `for`. Its
+supporters are those who asked or seconded anything that it carries, and its wait runs from the
+oldest original that it's for. A question's report and history have only the questions that carry
+it, while `sources`, `became` and the ancestry show every link.
 
-A question **carries** itself, and an earlier one if steps lead from that to it which are all for
-one same original, including both ends. Its supporters are those who asked or seconded anything that
-it carries, and its wait runs from the oldest original that it's for. A question's report and
-history have only the questions that carry it, while `sources`, `became` and the ancestry show every
-link.
+- A plain text is for everyone that the divided question is for.
+- `for` names questions that the divided one carries. Each id stands for the originals that both it
+  and the divided question are for, so one regional question can stand for hundreds. Ids may repeat
+  or overlap.
+- Of what the divided question carries, such a part keeps a question if both of these hold:
+  - Steps lead from that to the part which are all for one same original, including both ends.
+  - It carries, or is carried by, an id that the part names. So if two halves of one question are
+    combined, a part for one half doesn't carry the other, and a part for their original has both.
+- An empty or missing `for` gets 400, and an unknown id 404. One that the divided question doesn't
+  carry gets 409 `not_behind`. If anything that it carries would have no part, the division gets 409
+  `left_out`, with the oldest such id in its message.
+- A part that an earlier release saved goes on carrying all that it did.
 
 **The service can't judge whether a part's words suit those whom it names,** so a delegate can still
 name too many, and give a part support and a wait that it hasn't earned. Its `/askers` shows whom.
@@ -160,12 +164,14 @@ Every proof trusts the library's store and sign-in, and says nothing of a reques
 saves nothing. It's only tested that a fair request is accepted, and that it saves the words or the
 second that were sent.
 
-A part that's for only some askers is saved with a **list** of the earlier questions that it
+A part that carries less than its source is saved with a **list** of the earlier questions that it
 carries. The proofs about counts, waits, reports and `/answer-all` trust those lists. The function
-that makes them is proved to pick just the originals that a part's ids stand for. Two things are
-only tested: that each part is saved with the right list for its `for`, and which later steps are
-listed beside the originals. For a question that isn't an original, those steps decide which parts
-are in its report, get its seconds and are reached by `/answer-all`.
+that makes them is proved to accept only ids that the divided question carries, to pick just the
+originals that a part's ids stand for, and to list nothing that neither carries nor is carried by
+one of those ids. Two things are only tested: that each part is saved with the right list for its
+`for`, and that of the later steps in line with its ids, it lists just those on its originals' ways.
+For a question that isn't an original, those steps decide which parts are in its report, get its
+seconds and are reached by `/answer-all`.
 
 Proved of every route, and also checked at each change:
 - No question's words, signature or sources are changed, no answer is changed, and neither is

@@ -1,5 +1,6 @@
 // Which questions carry an earlier one, and so get its support and answer to it. A question carries
-// itself and all that its sources do, except that a part for only some askers has a share of those.
+// itself and all that its sources do, except that a part for only some of those has a share of
+// them.
 // Carrying doesn't chain: if B carries A and C carries B, C may still be only for others.
 part proofs/carried, proofs/walks
 
@@ -10,8 +11,8 @@ import ./question { QuestionId, Questions, asked_at }
 // The earlier questions that a part carries. It's settled when the part is made.
 pub data Share { carried: Set<QuestionId> }
 
-// A part that's for everyone has no row. These are apart from the questions, which each second
-// rewrites, because one may have thousands of ids.
+// A part that carries all that its source does has no row. These are apart from the questions,
+// which each second rewrites, because one may have thousands of ids.
 pub type Shares = store.Table<QuestionId, Frozen<Share>>
 
 // If a source of this question carries `earlier`, then so does the question.

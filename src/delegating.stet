@@ -22,7 +22,7 @@ const max_derived_in_week = 5_000
 pub type ToCombine = List<QuestionId> where 2 <= it.size <= 200
 pub type Named = List<QuestionId> where not it.is_empty(), "can't be empty"
 
-// A part is for the originals that both the divided question and one that it names are for.
+// A part is for the questions that it names, which the divided question has to carry.
 pub data Part { text: NewQuestionText, named: Named }
 
 pub type Parts = List<Part> where 2 <= it.size <= 20

@@ -3,12 +3,11 @@ import error
 import ./carrying {
   Share, Shares, carried_by, carriers_of, carries, is_for, is_sound, originals_of,
 }
-import ./lineage { reach }
 import ./question { QuestionId, Questions }
 import ./ways
 
-// Takes the ids that each part of `id` names, and returns each part's share, or none if it's for
-// everyone. Fails for an id that can't be named, or if someone would have no part.
+// Takes the ids that each part of `id` names, and returns each part's share, or none if it keeps
+// all that `id` carries. Fails for an id that can't be named, or if anything would have no part.
 pub fn share_out(
   questions: Questions,
   shares: Shares,
@@ -49,7 +48,7 @@ pub fn share_out(
     }
   }
 
-  // Whatever else it keeps carries, or is carried by, a question that it names.
+  // Whatever a part keeps carries, or is carried by, a question that it names.
   claim if succeeds and is_sound(questions, shares) {
     every at in 0..named.size {
       every earlier: Text {
@@ -69,13 +68,11 @@ pub fn share_out(
 
   if named.all(ids => ids == [id]) { return List.filled(named.size, none) }
 
-  originals = originals_of(questions, shares, id)
-  check_named(questions, shares, id, originals, named)
-
   carried = carried_by(questions, shares, [id])
-  kept = carried_by_parts(questions, shares, carried, originals, named)
+  check_named(questions, carried, named)
 
-  // The oldest of these is an original, since any other is left out only along with an original.
+  originals = originals_of(questions, shares, id)
+  kept = carried_by_parts(questions, shares, id, carried, originals, named)
   left_out = carried.filter(earlier => not kept.any(share => share.has(earlier)))
   if left_out.keys().min() is some(oldest) {
     fail error.conflict(error.any_text("no part is for the question {oldest}"), code: "left_out")
@@ -84,10 +81,12 @@ pub fn share_out(
   kept.map(share => if share.has_all(carried) { none } else { Frozen.of(Share { carried: share }) })
 }
 
-// What each part carries: the originals that it names, and the steps on their ways here.
+// What each part keeps of all that `id` carries: the originals that it names, and those steps on
+// their ways here that are in line with a question that it names.
 fn carried_by_parts(
   questions: Questions,
   shares: Shares,
+  id: Str,
   carried: Set<QuestionId>,
   originals: Set<QuestionId>,
   named: [List<QuestionId>],
@@ -108,10 +107,20 @@ fn carried_by_parts(
     }
   }
 
-  owned = named.map(ids => originals.intersection(carried_by(questions, shares, ids)))
-  between = ways.between(questions, shares, carried, owned)
+  claim every at in 0..named.size {
+    every earlier: Text {
+      if is_sound(questions, shares) and result[at].has(earlier) {
+        is_in_line(questions, shares, named[at], earlier)
+      }
+    }
+  }
+
+  behind = named.map(ids => carried_by(questions, shares, ids))
+  ahead = named.map(ids => carriers_of(questions, shares, ids))
+  between = ways.between(questions, shares, id, behind.map(ids => originals.intersection(ids)))
   List.filled_by(named.size, at => carried.filter(earlier => {
-    if originals.has(earlier) { owned[at].has(earlier) } else { between[at].has(earlier) }
+    if originals.has(earlier) { return behind[at].has(earlier) }
+    between[at].has(earlier) and (behind[at].has(earlier) or ahead[at].has(earlier))
   }))
 }
 
@@ -126,17 +135,9 @@ spec fn is_in_line(questions: Questions, shares: Shares, ids: [QuestionId], othe
   }
 }
 
-// Each id has to be `id` or in its ancestry, and be for one of its `originals`.
-fn check_named(
-  questions: Questions,
-  shares: Shares,
-  id: Str,
-  originals: Set<QuestionId>,
-  named: [List<QuestionId>],
-) {
-  behind = reach(questions, [id], :to_sources)
-    .intersection(carriers_of(questions, shares, originals.keys()))
-  strays = named.flat_map(ids => ids.filter(key => not behind.has(key)))
+// Each id has to be one that the divided question carries.
+fn check_named(questions: Questions, carried: Set<QuestionId>, named: [List<QuestionId>]) {
+  strays = named.flat_map(ids => ids.filter(key => not carried.has(key)))
   if strays.any(key => not questions.has(key)) { fail error.not_found() }
   if not strays.is_empty() {
     fail error.conflict("a part is for a question that isn't behind this one", code: "not_behind")

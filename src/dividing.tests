@@ -193,8 +193,9 @@ test "a question carries another only along steps that are all for one original"
     expect column(history, "items", "id") == halves + [y, p, z]
     expect history.text_at("items.4.compared_with") == halves[1]
 
-    // The first half can be named, as it stands for A, but that doesn't bring Eve's second along.
-    again = divide_for(creek.dee, z, [[halves[0]], [b]])
+    // The first half is in Z's ancestry, and both are for A, but Z doesn't carry it.
+    expect refusal(try_dividing(creek.dee, z, [[halves[0]], [b]])) == "409 not_behind"
+    again = divide_for(creek.dee, z, [[a], [b]])
     expect creek.supporters(again) == [1, 2]
 
     // Z and Y are both for A, but only B's way leads from one to the other.
@@ -290,6 +291,22 @@ test "two bundles that each have half of a question come apart again at the boar
     expect creek.supporters(parts) == [2, 3]
     expect creek.listed(x, "askers") == [a, b] and creek.listed(y, "askers") == [a, c]
     expect [d, b, r, c, a].map(id => creek.parts(id)) == [[x], [x], [y], [y], parts]
+  })
+}
+
+test "a part keeps a step whose way here is through one that the divided question has lost" {
+  with_creek(creek => {
+    (a, b, (p, q)) = (creek.a, creek.b, creek.halve())
+    bundle = created(combine(creek.dee, [p, b], "Bundle?"))
+    expect second(creek.eve, bundle).status() == 200
+    apart = divide_for(creek.dee, bundle, [[a], [b]])
+    z = created(combine(creek.dee, apart + [q], "All?"))
+    x = divide_for(creek.dee, z, [[apart[1], q], [apart[0]]])[0]
+    expect not creek.parts(apart[0]).has(x) and creek.parts(bundle).has(x)
+
+    // X carries the bundle through B's part, while A's way from there is through the one it lost.
+    again = divide_for(creek.dee, x, [[a], [q], none])
+    expect creek.supporters([x] + again) == [4, 3, 2, 4]
   })
 }
 

@@ -4,8 +4,9 @@
 // - A grower counts twice, or a count goes stale. Every change is proved to keep `State.is_valid`
 //   in state.stet, which has the exact counts.
 // - A question is marked answered while a part waits. progress.stet works that out from the parts.
-// - A division leaves a question without a part, or gives a part a stranger's support or wait.
-//   dividing.stet refuses the first, and `State.rules` checks what each part carries.
+// - A division leaves a question without a part, or gives a part a support, a wait or an answer
+//   that's another's. dividing.stet is proved to refuse the first, and to keep each part in line
+//   with the questions that it names. `State.rules` checks what each part carries.
 // - Answering all of a question replaces an answer, or reaches a part that's only for others or is
 //   in another board's inbox. `answer_all` in delegating.stet is proved not to do the first two,
 //   and `State.rules` refuses the first and the last.

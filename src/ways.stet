@@ -1,10 +1,11 @@
-// The ways by which originals came to a question that's being divided. A part carries just what
+// The ways by which originals came to a question that's being divided. A part carries only what
 // lies on the ways of its own originals.
 import ./carrying { Share, Shares }
+import ./lineage { reach }
 import ./question { QuestionId, Questions, stored }
 
-// A question that the divided one carries. Stops are numbered from oldest to newest, so each comes
-// after its sources, and the divided question is last. Numbers keep thousands of walks quick.
+// The divided question, or one in its ancestry. Stops are numbered from oldest to newest, so each
+// comes after its sources, and the divided question is last. Numbers keep thousands of walks quick.
 data Stop {
   id: QuestionId,
   share: Frozen<Share>?,
@@ -14,16 +15,15 @@ data Stop {
   left_by: Int? = none,     // The latest to go on from here to the divided question.
 }
 
-// `carried` is all that the divided question carries. For each of up to 32 groups of its originals,
-// this returns the questions from which steps lead to it that are all for one original of the
-// group.
+// For each of up to 32 groups of the divided question's originals, this returns the questions from
+// which steps lead to it that are all for one original of the group. It needn't carry those steps.
 pub fn between(
   questions: Questions,
   shares: Shares,
-  carried: Set<QuestionId>,
+  divided: Str,
   groups: [Set<QuestionId>],
 ) -> List<Set<QuestionId>> {
-  ids = Set.of(carried.keys().sorted())
+  ids = Set.of(reach(questions, [divided], :to_sources).keys().sorted())
   var stops = ids.map(id => Stop {
     id,
     share: shares.get(id),

@@ -79,5 +79,14 @@ fn main() {
   largest = List.filled(20, NamedPart { text, named: originals[..580] + ids })
   again = divide_for(dee, combine(dee, ids), largest)
   if again.any(part => part.supporters != 51) { panic("a part for everyone lacks a supporter") }
+
+  // Each of these has all of the originals, but only one of the 20 steps above.
+  whole = combine(dee, again.map(part => part.id))
+  by_step = again.map(part => NamedPart { text, named: [part.id] })
+  _ = within_a_second("a division by steps", () => divide_for(dee, whole, by_step))
+  if again.any(part => dee.get_json<Report>("/questions/{part.id}").parts_waiting != 1) {
+    panic("a step has another's part")
+  }
+
   stop(server)
 }
