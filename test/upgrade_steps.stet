@@ -1,6 +1,6 @@
 // Opens data that was saved when an id in `for` only picked originals. In before_narrowing/, Ann's
 // question was divided into P and Q, which Bob and Cyd seconded. Dee combined the two, and divided
-// that into a part for each.
+// that into a part for each. The office had reset a password, before resets were listed.
 import io
 import json { Json }
 import ./driver { Made, NamedPart, Part, divide_for, enter, start, stop }
@@ -11,6 +11,7 @@ data Linked is Json { became: List<Text> }
 data Parts is Json { items: List<Part> }
 data Report is Json { question: Linked, parts: Parts }
 data Reports is Json { items: List<Report> }
+data Resets is Json { items: List<json.RawJson> }
 
 fn main() {
   io.make_private_folders("data")
@@ -29,6 +30,10 @@ fn main() {
   named = halves.map(half => NamedPart { text: "Part?", named: [half] })
   if divide_for(dee, parts[0].id, named).map(made => made.supporters) != [2, 2] {
     panic("an old part's own parts have the wrong supporters")
+  }
+
+  if not enter("login", "office").get_json<Resets>("/resets").items.is_empty() {
+    panic("an old reset is listed")
   }
 
   stop(server)

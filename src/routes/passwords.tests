@@ -100,6 +100,41 @@ test "only the office resets a password, and never an office's" {
   })
 }
 
+test "the office can find every reset, even after a new password or a new office" {
+  with_neighbors((coop, Neighbors { ann, .. }) => {
+    (dee, _) = (coop.delegate("dee", coop.creek), coop.delegate("rae", coop.plains))
+    _ = coop.grower("cyd", coop.creek)
+    for name in ["rae", "BOB"] {
+      expect reset_password(coop.office, name, new_password).status() == 204
+      wait(1h)
+    }
+
+    expect reset_password(coop.office, "cyd", "abc").status() == 400
+    rae = as_user("rae").with_login(try_login("rae", new_password))
+    expect change_password(rae, new_password, first_password).status() == 200
+
+    restart_with_office("office2", first_password)
+    successor = log_in("office2")
+    listed = successor.get("/resets")
+    expect column(listed, "items", "name") == ["bob", "rae"]
+    expect column(listed, "items", "by") == ["office", "office"]
+    expect column(listed, "items", "at").map(at => copy at[..16])
+      == ["2027-03-01T10:00", "2027-03-01T09:00"]
+
+    first = successor.get("/resets?limit=1")
+    last = successor.get("/resets?limit=1&from={first.text_at("next")}")
+    expect column(first, "items", "name") == ["bob"] and column(last, "items", "name") == ["rae"]
+    expect not last.contains("next")
+    expect [ann, dee, anonymous(), coop.office].map(caller => caller.get("/resets").status())
+      == [403, 403, 401, 401]
+
+    expect reset_password(successor, "rae", new_password).status() == 204
+    again = successor.get("/resets")
+    expect column(again, "items", "name") == ["rae", "bob", "rae"]
+    expect again.text_at("items.0.by") == "office2"
+  })
+}
+
 // Returns whether /join takes this password for this name, and expects a change and a reset to
 // agree.
 fn is_accepted(coop: Cooperative, name: Str, password: Str) -> Bool {
