@@ -12,8 +12,9 @@ limits src/main.stet
   only src/main may use src/office.stet
   only src/office may use members.add_admin_from_env_with, members.disable, members.allowed_by_app
   nobody may use members.add_admin_from_env, members.enable, members.set_role
-  // A password changes only by the old one, or by the office's reset.
-  only src/routes/passwords may use members.new_password, members.set_password
+  // A password changes only by the old one, or by the office's reset, which is put on record.
+  only src/routes/passwords may use members.new_password, src/resetting.reset_password
+  only src/resetting may use members.set_password
   nobody may use server/password_reset
   // The refusal `left_out` shows an id that the service made. No other may show a text from data.
   only src/dividing may use error.any_text

@@ -1,8 +1,8 @@
 // Compares who can sign in, and as what, with a plain model of the accounts.
 import server/scenarios { StoredRow, TestClient, as_user, stored_rows }
 import ./scenes {
-  Cooperative, ask, change_password, first_password, reset_password, restart_with_office, try_login,
-  with_neighbors,
+  Cooperative, ask, change_password, column, first_password, reset_password, restart_with_office,
+  try_login, with_neighbors,
 }
 
 with scenarios
@@ -26,7 +26,8 @@ type Steps = [Step; 10]
 
 data Account { password: Secret, is_office: Bool = false, is_shut: Bool = false }
 data Token { owner: Person, client: TestClient, has_ended: Bool = false }
-data Model { accounts: Map<Person, Account>, tokens: List<Token> }
+data Reset { of: Person, by: Person }
+data Model { accounts: Map<Person, Account>, tokens: List<Token>, resets: List<Reset> = [] }
 
 fn Model.end_tokens(edit self, owner: Person) {
   for edit token in @tokens {
@@ -79,6 +80,7 @@ fn Model.reset(edit self, owner: Person, password: Secret) {
     } else {
       expect status == 204
       @set_password(owner, password)
+      @resets.insert(0, Reset { of: owner, by: caller })
     }
   }
 }
@@ -127,6 +129,21 @@ fn Model.try_tokens(self, coop: Cooperative) {
   expect offices.size == 1
 }
 
+// The working office sees every reset that went through, newest first, and nobody else sees any.
+fn Model.try_listing_resets(self) {
+  for person in Person.all {
+    token = @latest_token(person) else continue
+    listed = token.client.get("/resets")
+    if token.has_ended or not @is_office(person) {
+      expect listed.status() == (if token.has_ended { 401 } else { 403 })
+      continue
+    }
+
+    expect column(listed, "items", "name") == @resets.map(reset => "{reset.of.name}")
+    expect column(listed, "items", "by") == @resets.map(reset => "{reset.by.name}")
+  }
+}
+
 // Counts and positions are worked out from these rows alone.
 fn business() -> List<StoredRow> {
   ["boards", "seats", "questions", "supports"].flat_map(name => stored_rows(name))
@@ -160,6 +177,7 @@ test "only the latest password, tokens and office work" (steps: Steps) {
 
       model.try_logins()
       model.try_tokens(coop)
+      model.try_listing_resets()
       expect business() == before
     }
   })

@@ -9,6 +9,7 @@ import ./carrying {
 }
 import ./lineage { only_grows }
 import ./question { Question, QuestionId, Questions, Signature, Step, asked_at, sent_in_week }
+import ./resetting { Resets }
 import ./support { Supports, askers_are_kept, backed_by, counts_are_right, only_makes_questions }
 
 pub data SeatIndexes { member: store.Index<MemberId> }
@@ -23,6 +24,7 @@ pub type State {
   pub questions: Questions = store.Table(),
   pub shares: Shares = store.Table(),
   pub supports: Supports = store.Table(),
+  pub resets: Resets = store.Table(),
 }
 
 pub State is store.Tables
@@ -50,7 +52,7 @@ pub State is saved_state.Stored {
   // This runs after every change, whichever route made it. If a rule is broken, nothing is saved.
   fn rules(before: State, after: State, edit tx: Tx) {
     // A new table won't compile until it's listed here.
-    State { boards, seats, questions, supports, shares } = after
+    State { boards, seats, questions, supports, shares, resets } = after
 
     by_office = tx.role >= office_role
       or (boards.all_changes(before.boards, (_, _, _) => false)
@@ -184,6 +186,13 @@ pub State is saved_state.Stored {
 
     kept_words = tx.keeps_rule("nothing blank is written", has_words)
     proved require kept_words
+
+    resets_stay = resets.all_changes(before.resets, (_, was, now) => {
+      was is none and tx.role >= office_role and now?.at == tx.now
+    })
+
+    kept_resets = tx.keeps_rule("only the office lists a reset, and that's for good", resets_stay)
+    proved require kept_resets
 
     // `is_valid` has the exact counts. Recounting would be slow, so the first two check how counts
     // move. All three follow links, which the rules above have to vouch for first.

@@ -2,6 +2,7 @@
 // would notice if a rule were weakened or removed.
 import ./board { Uplink }
 import ./question { Answer, Fate, stored }
+import ./resetting { Reset }
 
 // Returns the name of the rule that refuses this member's edit, if one does.
 fn broken_rule(before: State, member: Str, make_edit: fn(edit State)) -> Text? {
@@ -316,6 +317,20 @@ test "what was saved blank can still be seconded, sent and given a limit" {
 
   set_fate(edit before, "why", answered(text))
   expect broken_rule(before, "dee", state => second(edit state)) is none
+}
+
+test "only the office lists a reset, and that's for good" {
+  rule = "only the office lists a reset, and that's for good"
+  reset = Reset { name: "ann", by: "office", at: Moment.epoch() }
+  expect broken_rule(State {}, "office", state => state.resets.put("1", reset)) is none
+  expect broken_rule(State {}, "ann", state => state.resets.put("1", reset)) == rule
+  backdated = Reset { ..reset, at: reset.at - 1ms }
+  expect broken_rule(State {}, "office", state => state.resets.put("1", backdated)) == rule
+
+  var listed = State {}
+  listed.resets.put("1", Reset { ..reset, name: "bo" })
+  expect broken_rule(listed, "office", state => state.resets.put("1", reset)) == rule
+  expect broken_rule(listed, "office", state => state.resets.remove("1")) == rule
 }
 
 test "a count moves only with the caller's support" {

@@ -6,6 +6,7 @@ import server/account { Password }
 import server/http { Request, Response, SignedIn, Staff }
 import server/members
 import server/verbs { Verbs }
+import ../resetting
 import ../state { database }
 
 pub fn add_routes(edit router: http.Router<Text>) {
@@ -26,15 +27,13 @@ fn change(caller: SignedIn<Text>, request: Request, sent: Change) -> Response {
   })
 }
 
-data Reset is Json { password: Text }
+data NewPassword is Json { password: Text }
 
-fn reset(caller: Staff<Text>, request: Request, name: Str, sent: Reset) -> Response {
+fn reset(caller: Staff<Text>, request: Request, name: Str, sent: NewPassword) -> Response {
   hash = members.hash_password(sent.password, database)
-  database.write(request, caller, (_, tx) => {
+  database.write(request, caller, (state, tx) => {
     member = error.found(tx.members.by_name(name))
-
-    // A staff permission covers only lower roles, so any office's account gets 403.
-    members.set_password(edit tx, member.id, hash, members.as_staff(caller), database)
+    resetting.reset_password(edit state, edit tx, caller, member, hash)
     refuse_own_name(member.name, sent.password)
     http.empty(204)
   })
