@@ -27,6 +27,7 @@
     it is never in its report, and gets no support or answer through it.
 13. An answer that I've been given is never replaced.
 14. Answering my question leaves alone any part that's only for others.
+15. Every reset is listed, for good, apart from those before the list began.
 
 ## Other rules
 - Anyone can make an account, but it can do nothing until the office seats it on a board. The

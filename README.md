@@ -20,8 +20,10 @@ To replace an office whose password is lost or has got out, start with a new nam
 shuts every earlier office for good: its tokens get 401, and logging in to it gets 403. Its boards,
 seats and limits stay, as does all that it wrote. If the name is taken or was used before, or the
 password is refused, the service starts with the office that it had, so check that you can log in as
-the new one. Then look over the seats and limits, and reset any member's password that the old
-office may have set, since those still work.
+the new one. Then look over the seats and limits, and reset each password that the old office set,
+since those still work, as do their tokens. `GET /resets` lists whose they are. Do that even if the
+password has changed since, because whoever held it could have changed it. **Resets that were made
+before the release that added that list aren't known,** and aren't on it.
 
 `HOST` and `PORT` default to 127.0.0.1:8080, and `DATA`, the folder that it saves to, to `data`. On
 a network, put it behind a TLS proxy, set `STET_BEHIND_PROXY=https`, and list the names that it
@@ -126,6 +128,7 @@ too, so the report may come back `partly_answered`. If only such parts are waiti
 | `PUT /boards/:id/limit` | office | `{weekly_limit}` |
 | `PUT`, `DELETE /boards/:id/seats/:name` | office | `{role}` is `grower` or `delegate` |
 | `PUT /members/:name/password` | office | `{password}` resets it and ends their tokens, for any account but an office's |
+| `GET /resets` | office | Every reset, newest first, as `{name, by, at}`: the member, the office and the time |
 | `POST /boards/:id/questions` | its growers | `{text}` asks a question |
 | `PUT`, `DELETE /questions/:id/second` | its board's growers | Gives or withdraws a second |
 | `POST /questions/:id/reword` | its board's delegates | `{text}` |
@@ -191,6 +194,8 @@ Proved of every route, and also checked at each change:
   and nobody can stop being a question's asker, or become one later.
 - Only the office changes boards and seats. A board is one tier below its parent, and only its limit
   ever changes.
+- Only the office adds to the list of resets, with the true time, and no entry is changed or
+  removed.
 
 Proved of all the data, from an empty store and after any number of changes. Nothing reads the saved
 rows to confirm these, even those that an earlier release saved:
@@ -226,9 +231,11 @@ The rest is only tested: that each route sends the right report, inbox or questi
 quotas, the word changes, simultaneous requests, and crashes and disk faults. Counts, statuses,
 answers, ranks and limits are also compared with a plain model over long random runs.
 
-Passwords and the replacing of the office are only tested, including under races and crashes, and
-against a model of who can sign in. The compiler does check which modules may set a password or
-shut an account, and that none reopens one or changes a role.
+The one function that resets a password is proved to save a new entry in the member's name. The
+entry's `by`, what `GET /resets` shows, and all else about passwords and the replacing of the office
+are only tested, including under races and crashes, and against a model of who can sign in. The
+compiler does check which modules may set a password or shut an account, and that none reopens one
+or changes a role.
 
 Measured by hand with 5,000 growers, 25,000 questions and 150,000 seconds: it peaked at 120 MB and
 restarted in half a second. The slowest step without a `for`, on one national question that combined

@@ -16,8 +16,10 @@
 //   someone acts without the right. `State.rules` in state.stet refuses those, whichever route
 //   tries.
 // - Someone else changes a member's password, or an earlier token or password outlives the change.
-//   Only routes/passwords.stet may set one, by library calls that check the caller and end
-//   sessions.
+//   Only routes/passwords.stet and resetting.stet may set one, by library calls that check the
+//   caller and end sessions.
+// - A reset isn't listed, or its entry is lost. resetting.stet is proved to list each one, and
+//   `State.rules` lets no entry change.
 // - A replaced office acts, or a start leaves no office. office.stet makes the new one and shuts
 //   the others in one change, and the limits in package.stet let no code reopen or promote anyone.
 

@@ -44,6 +44,7 @@ fn set_up_region(name: Str) -> Customer {
     staff: [office],
     staff_only: [
       "POST /boards", "/boards/:id/limit", "/boards/:id/seats/:name", "/members/:name/password",
+      "/resets",
     ],
     refused: [
       (outsider, "/boards/:id/*"),

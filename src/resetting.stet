@@ -27,4 +27,6 @@ pub fn reset_password(
   }
 
   members.set_password(edit tx, member.id, password, members.as_staff(caller), database)
+  office = tx.members.get(tx.user_id) else panic("the caller has an account")
+  state.resets.insert(tx.new_id(), Reset { name: member.name, by: office.name, at: tx.now })
 }

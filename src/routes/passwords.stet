@@ -1,4 +1,5 @@
-// The routes that replace a password. The library ends all of the account's sessions as they do.
+// The routes that replace a password, and the list of resets. The library ends all of an account's
+// sessions as its password is replaced.
 import error
 import json { Json }
 import unicode
@@ -8,8 +9,11 @@ import server/members
 import server/verbs { Verbs }
 import ../resetting
 import ../state { database }
+import ./paging { Page, Wanted }
 
 pub fn add_routes(edit router: http.Router<Text>) {
+  router.read("GET /resets", list_resets)
+
   // Hashing a password needs a longer time limit.
   router.with(members.slow, group => {
     group.write("POST /me/password", change)
@@ -36,6 +40,17 @@ fn reset(caller: Staff<Text>, request: Request, name: Str, sent: NewPassword) ->
     resetting.reset_password(edit state, edit tx, caller, member, hash)
     refuse_own_name(member.name, sent.password)
     http.empty(204)
+  })
+}
+
+data ResetView is Json { name: Text, by: Text, at: Moment }
+
+// Lists every reset, newest first.
+fn list_resets(_: Staff<Text>, request: Request, wanted: Wanted) -> Page<ResetView> {
+  database.read(request, state => {
+    paging.of_rows(state.resets.all().reversed().page(wanted.from, wanted.limit, (_, row) => {
+      ResetView { name: row.name, by: row.by, at: row.at }
+    }))
   })
 }
 

@@ -97,6 +97,7 @@ test "only the office resets a password, and never an office's" {
     expect reset_password(coop.office, "office", new_password).status() == 403
 
     for caller in [bob, coop.office] { expect caller.get("/me/questions").status() == 200 }
+    expect coop.office.get("/resets").int_at("items.size") == 0
   })
 }
 
@@ -152,6 +153,7 @@ fn is_accepted(coop: Cooperative, name: Str, password: Str) -> Bool {
   expect refusal(change_password(member, first_password, password)) == "400 bad_password"
   expect refusal(reset_password(coop.office, name, password)) == "400 bad_password"
   expect member.get("/me/seats").status() == 200
+  expect coop.office.get("/resets").int_at("items.size") == 0
   expect try_login(name, first_password).status() == 200
   false
 }
@@ -202,6 +204,19 @@ test "a thief who races a reset is left with no token and no password" {
   })
 }
 
+test "resets that arrive together are each listed, and a repeat under one key isn't" {
+  with_neighbors((coop, _) => {
+    names = ["ann", "bob", "bob"]
+    statuses = simulate(only: [], () => tasks.map_index(3, i => {
+      office = coop.office.with_header("idempotency-key", names[i])
+      reset_password(office, names[i], new_password).status()
+    }))
+
+    expect statuses.sorted() == [204, 204, 409]
+    expect column(coop.office.get("/resets"), "items", "name").sorted() == ["ann", "bob"]
+  })
+}
+
 test "of two changes at once from the same password, just one is made" {
   with_cooperative(_ => {
     clients = [sign_up("ann"), log_in("ann")]
@@ -233,6 +248,8 @@ test "whatever fails, a password and its tokens end together, and stay ended if 
         try_login(name, new_password).status(),
       ]
       expect statuses == [401, 401, 200] or (statuses == [200, 200, 401] and not was_reported)
+      listed = column(coop.office.get("/resets"), "items", "name").count(it => it == name)
+      expect listed == Int(name == "bob" and statuses[0] == 401)
     }
   })
 }
