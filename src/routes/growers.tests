@@ -1,6 +1,8 @@
 import tasks
-import server/scenarios { day, move_clock }
-import ../scenes { ask, refusal, second, sign_up, with_cooperative, wording }
+import server/scenarios { day, move_clock, stored_rows }
+import ../scenes {
+  Neighbors, ask, refusal, second, sign_up, with_cooperative, with_neighbors, wording,
+}
 
 with scenarios
 
@@ -57,6 +59,37 @@ test "a neighbor's second counts once, and can be withdrawn" {
     expect refusal(ann.delete("/questions/{id}/second")) == "409 own_question"
     expect refusal(second(coop.grower("cy", coop.ridge), id)) == "403 not_a_grower"
     expect second(bo, "nothing").status() == 404
+  })
+}
+
+test "a second is carried out each time, whatever its key, while a question is asked once" {
+  with_cooperative(coop => {
+    (ann, bob) = (coop.grower("ann", coop.creek), coop.grower("bob", coop.creek))
+    (id, keyed) = (ask(ann, coop.creek, "Why?"), bob.with_header("idempotency-key", "k"))
+    expect second(keyed, id).status() == 200
+    expect bob.delete("/questions/{id}/second").status() == 200
+    expect second(keyed, id).status() == 200 and coop.inbox(coop.creek) == ["Why?: 2"]
+
+    asker = bob.with_header("idempotency-key", "j")
+    expect ask(asker, coop.creek, "How?") == ask(asker, coop.creek, "How?")
+    expect bob.get("/me/questions").int_at("items.size") == 1
+
+    for client in [keyed, asker] {
+      expect client.delete("/questions/{id}/second").int_at("supporters") == 1
+      expect second(client, id).int_at("supporters") == 2
+    }
+  })
+}
+
+test "a second or a withdrawal that changes nothing stores nothing, even under a new key" {
+  with_neighbors((coop, Neighbors { bob, question, .. }) => {
+    (cyd, before) = (coop.grower("cyd", coop.creek), stored_rows())
+    for key in ["a", "b", "c".repeat(1_000)] {
+      expect second(bob.with_header("idempotency-key", key), question).status() == 200
+      expect cyd.with_header("idempotency-key", key).delete("/questions/{question}/second").status()
+        == 200
+      expect stored_rows() == before
+    }
   })
 }
 
