@@ -20,6 +20,7 @@
 //   caller and end sessions.
 // - A reset isn't listed, or its entry is lost. resetting.stet is proved to list each one, and
 //   `State.rules` lets no entry change.
+// - A grower fills the store by repeating a request. Asking has a quota, and seconds ignore keys.
 // - A replaced office acts, or a start leaves no office. office.stet makes the new one and shuts
 //   the others in one change, and the limits in package.stet let no code reopen or promote anyone.
 

@@ -1,6 +1,7 @@
 // The routes by which growers ask and second.
 import json { Json }
 import server/http { Request, Response, SignedIn }
+import server/rules
 import server/verbs { Verbs }
 import ../access
 import ../asking
@@ -39,15 +40,16 @@ fn list_asked(
   })
 }
 
+// These two are safe to repeat, and no quota limits them, so they keep no reply under a key.
 fn put_second(caller: SignedIn<Text>, request: Request, id: Str) -> Response {
-  database.write(request, caller, (state, tx) => {
+  database.write(request, rules.caller(caller).ignore_idempotency_key(), (state, tx) => {
     asking.second(edit state, tx, id)
     http.json_of(200, QuestionView(state, id))
   })
 }
 
 fn delete_second(caller: SignedIn<Text>, request: Request, id: Str) -> Response {
-  database.write(request, caller, (state, tx) => {
+  database.write(request, rules.caller(caller).ignore_idempotency_key(), (state, tx) => {
     asking.withdraw_second(edit state, tx, id)
     http.json_of(200, QuestionView(state, id))
   })

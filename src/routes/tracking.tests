@@ -143,6 +143,16 @@ test "a member's lists have just their own questions and seconds, newest first" 
   })
 }
 
+test "someone who loses their seat can't read a stored reply again" {
+  with_cooperative(coop => {
+    (ann, dee) = (coop.grower("ann", coop.creek), coop.delegate("dee", coop.creek))
+    (id, retrying) = (ask(ann, coop.creek, "Other"), dee.with_header("idempotency-key", "answer"))
+    for _ in 0..2 { expect answer(retrying, id, "Yes.").contains("Other") }
+    expect coop.office.delete("/boards/{coop.creek}/seats/dee").status() == 204
+    expect not answer(retrying, id, "Yes.").contains("Other")
+  })
+}
+
 test "someone who loses their seat can follow only what they asked, and their seconds stand" {
   with_cooperative(coop => {
     (ann, dee) = (coop.grower("ann", coop.creek), coop.delegate("dee", coop.creek))
