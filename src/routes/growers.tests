@@ -1,7 +1,8 @@
 import tasks
-import server/scenarios { day, move_clock, stored_rows }
+import server/scenarios { day, kill, move_clock, start, stored_rows }
 import ../scenes {
-  Neighbors, ask, refusal, second, sign_up, with_cooperative, with_neighbors, wording,
+  Neighbors, ask, created, refusal, second, send_up, sign_up, with_cooperative, with_neighbors,
+  wording,
 }
 
 with scenarios
@@ -59,6 +60,50 @@ test "a neighbor's second counts once, and can be withdrawn" {
     expect refusal(ann.delete("/questions/{id}/second")) == "409 own_question"
     expect refusal(second(coop.grower("cy", coop.ridge), id)) == "403 not_a_grower"
     expect second(bo, "nothing").status() == 404
+  })
+}
+
+test "a grower who has lost their seat, or moved, can withdraw their second and do no more" {
+  with_neighbors((coop, Neighbors { ann, bob, question }) => {
+    (cyd, path) = (coop.grower("cyd", coop.creek), "/questions/{question}/second")
+    expect second(cyd, question).status() == 200
+    _ = created(send_up(coop.delegate("dee", coop.creek), question))
+    for name in ["ann", "bob", "cyd"] {
+      expect coop.office.delete("/boards/{coop.creek}/seats/{name}").status() == 204
+    }
+
+    expect coop.seat("cyd", coop.ridge, "grower").status() == 200
+    expect refusal(second(bob, question)) == "403 not_a_grower"
+    expect coop.inbox(coop.plains) == ["Why?: 3"]
+
+    withdrawn = bob.delete(path)
+    expect withdrawn.status() == 200 and coop.inbox(coop.plains) == ["Why?: 2"]
+    expect withdrawn.text_at("text") == "Why?" and withdrawn.int_at("supporters") == 2
+    expect cyd.delete(path).status() == 200 and coop.inbox(coop.plains) == ["Why?: 1"]
+
+    kill()
+    start([])
+    for leaver in [ann, bob, cyd] {
+      expect refusal(leaver.delete(path)) == "403 not_a_grower"
+      expect refusal(second(leaver, question)) == "403 not_a_grower"
+    }
+
+    expect bob.delete("/questions/nothing/second").status() == 404
+    expect refusal(bob.get("/questions/{question}")) == "403 no_seat"
+    expect coop.inbox(coop.plains) == ["Why?: 1"]
+  })
+}
+
+test "withdrawals that race the loss of a seat take away just one supporter" {
+  with_neighbors((coop, Neighbors { bob, question, .. }) => {
+    statuses = simulate(only: [], () => tasks.map_index(3, i => match i {
+      0 => coop.office.delete("/boards/{coop.creek}/seats/bob").status()
+      else => bob.delete("/questions/{question}/second").status()
+    }))
+
+    // The later withdrawal has nothing to withdraw, so it needs the seat.
+    expect statuses.sorted() == [200, 200, 204] or statuses.sorted() == [200, 204, 403]
+    expect coop.inbox(coop.creek) == ["Why?: 1"]
   })
 }
 
