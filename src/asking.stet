@@ -45,6 +45,12 @@ pub fn second(edit state: State, tx: Tx, id: Str) {
 
 // Withdrawing a second that wasn't given changes nothing.
 pub fn withdraw_second(edit state: State, tx: Tx, id: Str) {
+  // Whoever gave a second can always take it back.
+  claim if (old state).questions.row(id) is not none
+      and (old state).supports.row((id, tx.user_id)) is some(:seconded) {
+    succeeds and state.supports.row((id, tx.user_id)) is none
+  }
+
   _ = access.sign_as_grower(state, tx, error.found(state.questions.get(id)).board)
   if not has_seconded(state, tx.user_id, id) { return }
   support.remove_second(edit state.questions, state.shares, edit state.supports, id, tx.user_id)

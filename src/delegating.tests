@@ -37,7 +37,13 @@ fn Entry.is_answered(self) -> Bool { @answer is not none }
 fn Entry.is_waiting(self) -> Bool { not @is_replaced and not @is_answered() }
 
 // Hour 0 is the start of a Monday. `sends` has a board and a week for each question that was sent.
-data Model { hour: Int = 0, entries: List<Entry> = [], sends: List<(Int, Int)> = [] }
+// `unseated` has a local board and a grower for each seat that the office has taken away.
+data Model {
+  hour: Int = 0,
+  entries: List<Entry> = [],
+  sends: List<(Int, Int)> = [],
+  unseated: Set<(Int, Int)> = Set(),
+}
 
 fn Model.supporters(self, entry: Entry) -> Int {
   List.filled_by(growers, grower => grower).count(grower => {
@@ -151,8 +157,27 @@ fn act_as_grower(edit state: State, edit model: Model, edit rng: random.Rng, gro
   }
 }
 
+// Leaves a grower with a seat on both local boards, or else on one or neither.
+fn reseat(edit state: State, edit model: Model, edit rng: random.Rng) {
+  grower = rng.below(growers)
+  for board in 0..2 {
+    if rng.below(3) == 0 {
+      state.seats.remove(("{board}", "{grower}"))
+      model.unseated.add((board, grower))
+    } else {
+      state.seats.put(("{board}", "{grower}"), Seat { name: "{grower}", role: :grower })
+      model.unseated.retain(seat => seat != (board, grower))
+    }
+  }
+}
+
 fn ask_as(edit state: State, edit model: Model, grower: Int, board: Int) {
   var tx = model.tx("{grower}")
+  if model.unseated.has((board, grower)) {
+    expect asking.ask(edit state, edit tx, "{board}", "Why?") fails error.Error { status: 403, .. }
+    return
+  }
+
   itself = Set.of([model.entries.size])
   model.entries.push(Entry {
     id: asking.ask(edit state, edit tx, "{board}", "Why?"),
@@ -168,11 +193,12 @@ fn ask_as(edit state: State, edit model: Model, grower: Int, board: Int) {
 fn toggle_second(edit state: State, edit model: Model, grower: Int, at: Int) {
   tx = model.tx("{grower}")
   entry = model.entries[at]
-  if entry.board > 1 {
-    expect asking.second(edit state, tx, entry.id) fails error.Error { status: 403, .. }
-  } else if entry.seconders.has(grower) {
+  if entry.seconders.has(grower) {
     asking.withdraw_second(edit state, tx, entry.id)
     model.entries[at].seconders.retain(other => other != grower)
+  } else if entry.board > 1 or model.unseated.has((entry.board, grower)) {
+    expect asking.second(edit state, tx, entry.id) fails error.Error { status: 403, .. }
+    expect asking.withdraw_second(edit state, tx, entry.id) fails error.Error { status: 403, .. }
   } else if entry.asker == grower or model.status(at) is :answered {
     expect asking.second(edit state, tx, entry.id) fails error.Error { status: 409, .. }
   } else {
@@ -330,6 +356,7 @@ test "supporters, statuses, positions and limits agree with the model" (seed: u3
     }
 
     answer_all_of_any(edit state, edit model, edit rng)
+    reseat(edit state, edit model, edit rng)
     expect_same(state, model)
   }
 }
