@@ -15,7 +15,8 @@
    other. No change restarts my wait, and sending a question upward keeps its words.
 5. A board never sends more questions upward than its limit.
 6. A question never ranks below one that has fewer supporters and has waited less.
-7. Only I give or withdraw my support, and only a board's delegates act on its inbox.
+7. Only I give or withdraw my support, and I need no seat to withdraw it. Only a board's delegates
+   act on its inbox.
 8. Every question and answer is signed by the member who wrote it.
 9. An office that has been replaced can do nothing, and no start leaves the service without a
    working office if it had one.
@@ -39,7 +40,9 @@
 - Any question of a local board can be seconded until it's fully answered, even after it has been
   replaced or sent up. The second counts toward all that carry it, and not toward its sources.
 - An asker counts as a supporter. They can't second, edit or withdraw their own question.
-- Someone who loses their seat keeps their questions, and their seconds stand.
+- Someone who loses their seat keeps their questions, and their seconds stand until they withdraw
+  them. The reply to that shows the question, though they may no longer be able to read it. With no
+  seat at its board, withdrawing a second that isn't there gets 403, as a repeat does.
 - Only questions that are waiting in the same inbox can be combined.
 - A division with several faults is refused for the first of these: its body (400), the divided
   question (404, 403, `not_waiting`), an unknown id in any part (404), `not_behind`, `left_out`,

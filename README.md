@@ -130,7 +130,8 @@ too, so the report may come back `partly_answered`. If only such parts are waiti
 | `PUT /members/:name/password` | office | `{password}` resets it and ends their tokens, for any account but an office's |
 | `GET /resets` | office | Every reset, newest first, as `{name, by, at}`: the member, the office and the time |
 | `POST /boards/:id/questions` | its growers | `{text}` asks a question |
-| `PUT`, `DELETE /questions/:id/second` | its board's growers | Gives or withdraws a second |
+| `PUT /questions/:id/second` | its board's growers | Gives a second |
+| `DELETE /questions/:id/second` | its board's growers, or whoever gave it | Withdraws a second, even with no seat |
 | `POST /questions/:id/reword` | its board's delegates | `{text}` |
 | `POST /questions/combine` | their board's delegates | `{questions: [id, …], text}` |
 | `POST /questions/:id/divide` | its board's delegates | `{parts: […]}`, each a text or `{text, for: [id, …]}` |
@@ -214,6 +215,9 @@ Proved of the function behind `/answer-all`:
 - It succeeds only for a delegate of the question's own board. Then every part of the question that
   was waiting at a board where they're a delegate has an answer in the words that it was given.
 - It makes no question, and changes none that has an answer or that doesn't carry this one.
+
+Proved of the function behind a withdrawal: it never refuses someone who gave that second, whatever
+seats they have, and it removes the second. The limits on a change's size in NOTES.md still apply.
 
 Proved of what's shown:
 - A report says `answered` just when all of the question's parts have an answer. That it lists and

@@ -16,6 +16,12 @@ pub fn sign_as_grower(state: State, tx: Tx, board: Str) -> Signature {
   fail error.forbidden("only a local board's own growers may do that", code: "not_a_grower")
 }
 
+// A second that was given can be withdrawn with no seat. Anyone else is treated as if giving one.
+pub fn permit_withdrawing(state: State, tx: Tx, id: Str) {
+  if state.supports.get((id, tx.user_id)) is some(:seconded) { return }
+  _ = sign_as_grower(state, tx, error.found(state.questions.get(id)).board)
+}
+
 pub fn sign_as_delegate(state: State, tx: Tx, board: Str) -> Signature {
   if state.seats.get((board, tx.user_id)) is some(seat) and seat.role is :delegate {
     return Signature { member: tx.user_id, name: seat.name, board, at: tx.now }

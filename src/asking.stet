@@ -51,7 +51,7 @@ pub fn withdraw_second(edit state: State, tx: Tx, id: Str) {
     succeeds and state.supports.row((id, tx.user_id)) is none
   }
 
-  _ = access.sign_as_grower(state, tx, error.found(state.questions.get(id)).board)
+  access.permit_withdrawing(state, tx, id)
   if not has_seconded(state, tx.user_id, id) { return }
   support.remove_second(edit state.questions, state.shares, edit state.supports, id, tx.user_id)
 }

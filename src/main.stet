@@ -3,6 +3,7 @@
 // What must never happen, and what stops it:
 // - A grower counts twice, or a count goes stale. Every change is proved to keep `State.is_valid`
 //   in state.stet, which has the exact counts.
+// - A grower can't take a second back. `withdraw_second` in asking.stet is proved not to refuse.
 // - A question is marked answered while a part waits. progress.stet works that out from the parts.
 // - A division leaves a question without a part, or gives a part a support, a wait or an answer
 //   that's another's. dividing.stet is proved to refuse the first, and to keep each part in line

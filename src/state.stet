@@ -162,7 +162,8 @@ pub State is saved_state.Stored {
     kept_askers = tx.keeps_rule("a question stays its asker's", stays_askers and has_asker)
     proved require kept_askers
 
-    by_neighbor = supports.all_changes(before.supports, ((id, grower), _, _) => {
+    by_neighbor = supports.all_changes(before.supports, ((id, grower), _, now) => {
+      if now is none { return true }  // Withdrawing needs no seat.
       question = questions.get(id) else return false
       before.seats.has((question.board, grower))
         and before.boards.get(question.board)?.tier is some(:local)

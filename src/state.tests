@@ -285,6 +285,17 @@ test "only a local board's members ask and second there" {
   expect broken_rule(before, "rae", state => ask(edit state, regional)) == rule
 }
 
+test "a second is withdrawn only by its giver, who needs no seat" {
+  var before = creek()
+  second(edit before)
+  before.seats.remove(("creek", "dee"))
+  member = each("dee", "ann", "office")
+  expect broken_rule(before, member, state => {
+    state.supports.remove(("why", "dee"))
+    set_count(edit state, "why", 1)
+  }) == if member == "dee" { none } else { some("only a grower gives or withdraws their support") }
+}
+
 test "nothing blank is written" {
   (rule, text) = ("nothing blank is written", "\u{200b}")
   blank = Question { ..asked_by("ann"), text }

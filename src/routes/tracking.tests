@@ -169,7 +169,6 @@ test "someone who loses their seat can follow only what they asked, and their se
     }
 
     expect not second(retrying, other).contains("Other")
-    expect refusal(ann.delete("/questions/{other}/second")) == "403 not_a_grower"
     expect coop.inbox(coop.creek) == ["Other: 2", "Own: 1"]
   })
 }
