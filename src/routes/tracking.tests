@@ -69,6 +69,24 @@ test "parts beyond the first page still count, and can be paged to" {
   })
 }
 
+test "a made-up cursor gets the first page, and a real one goes on after its part is replaced" {
+  with_cooperative(coop => {
+    dee = coop.delegate("dee", coop.creek)
+    a = ask(coop.grower("ann", coop.creek), coop.creek, "Drying and rail?")
+    halves = divide(dee, a, ["Drying?", "Rail?"])
+    (p, q) = (halves[0], halves[1])
+    for path in [a, "{a}/history", "{p}/ancestry", "{p}/askers"] {
+      expect dee.get("/questions/{path}?from=null").body == dee.get("/questions/{path}").body
+    }
+
+    first = dee.get("/questions/{a}?limit=1")
+    expect column(first, "parts.items", "id") == [p]
+    r = created(reword(dee, p, "Dryers?"))
+    rest = dee.get("/questions/{a}?from={first.text_at("parts.next")}")
+    expect column(rest, "parts.items", "id") == [q, r]
+  })
+}
+
 test "an asker sees how their own words were changed, overall and at each step" {
   with_cooperative(coop => {
     (ann, dee) = (coop.grower("ann", coop.creek), coop.delegate("dee", coop.creek))
