@@ -1,4 +1,5 @@
-import server/scenarios { move_clock }
+import random
+import server/scenarios { TestClient, move_clock }
 import ../scenes {
   answer, ask, column, combine, created, divide, refusal, reword, second, send_up, with_cooperative,
 }
@@ -84,6 +85,65 @@ test "a made-up cursor gets the first page, and a real one goes on after its par
     r = created(reword(dee, p, "Dryers?"))
     rest = dee.get("/questions/{a}?from={first.text_at("parts.next")}")
     expect column(rest, "parts.items", "id") == [q, r]
+  })
+}
+
+// One of a question's lists. `page` is where a reply has its `items` and `next`.
+data Paged { path: Text, page: Text = "", given: Set<Text> = Set() }
+
+fn Paged.ids(self, reader: TestClient, from: Str) -> List<Text> {
+  column(reader.get("/questions/{@path}?limit=100&from={from}"), "{@page}items", "id")
+}
+
+// Reads the list an item at a time, and remembers each `next` that it's given.
+fn Paged.collect_cursors(edit self, reader: TestClient) {
+  var from = ""
+  for _ in 1..@ids(reader, "").size {
+    from = reader.get("/questions/{@path}?limit=1&from={from}").text_at("{@page}next")
+    @given.add(from)
+  }
+}
+
+// Takes some step with the first few questions that are `waiting`, and returns those that it makes.
+fn take_step(dee: TestClient, edit waiting: List<Text>, kind: Int) -> List<Text> {
+  id = waiting.remove(0)
+  match kind {
+    0 => [created(reword(dee, id, "How?"))]
+    1 | 2 if not waiting.is_empty() => [created(combine(dee, [id, waiting.remove(0)], "Both?"))]
+    else => divide(dee, id, ["One?", "Two?"])
+  }
+}
+
+test "a list goes on from each cursor that it ever gave, and starts over for any other" (
+  seed: u32,
+) {
+  set_time_limit(120s)
+  with_cooperative(coop => {
+    dee = coop.delegate("dee", coop.creek)
+    var ids = ["A", "B", "C"].map(text => ask(dee, coop.creek, text))
+    var waiting = copy ids, rng = random.new(seed)
+    var lists: List<Paged> = [
+      Paged { path: ids[1], page: "parts." },
+      Paged { path: "{ids[1]}/history" },
+    ]
+    for _ in 0..7 {
+      rng.shuffle(edit waiting)
+      made = take_step(dee, edit waiting, rng.below(5))
+      waiting.extend(made)
+      ids.extend(made)
+      for edit list in lists { list.collect_cursors(dee) }
+    }
+
+    for name in ["ancestry", "askers"] { lists.push(Paged { path: "{ids[ids.size - 1]}/{name}" }) }
+    borrowed = dee.get("/boards?limit=1").text_at("next")
+    strays = ["null", "0", "f".repeat(32), "{ids[1]}0", coop.creek, borrowed]
+    for edit list in lists {
+      list.collect_cursors(dee)
+      all = list.ids(dee, "")
+      for from in ids + strays {
+        expect list.ids(dee, from) == all.filter(id => id > from or not list.given.has(from))
+      }
+    }
   })
 }
 
