@@ -154,9 +154,11 @@ its `parts`. Each part has the `changes` from the question's words to its own, a
 `answer` or a `position`, such as `rank` 3 `out_of` 40 at the board Plains.
 
 A list is `{items, next}`. It takes `?limit=`, from 1 to 100, and goes on at `?from=NEXT` for as
-long as it has a `next`. A refusal is `{error, message}`. Send an `Idempotency-Key` header to make a
-write safe to retry. Giving or withdrawing a second is safe to repeat anyway, so those ignore the
-header, and are carried out each time. NOTES.md has the other rules and limits.
+long as it has a `next`. A `from` that the list couldn't have given gets the first page. A refusal
+is `{error, message}`. NOTES.md has the other rules and limits.
+
+Send an `Idempotency-Key` header to make a write safe to retry. Giving or withdrawing a second is
+safe to repeat anyway, so those ignore the header, and are carried out each time.
 
 If a member forgets their password, the office resets it, and they get their own account back with
 its seats, questions and seconds. **A reset lets the office sign in as that member,** so the member

@@ -136,7 +136,7 @@ test "a list goes on from each cursor that it ever gave, and starts over for any
 
     for name in ["ancestry", "askers"] { lists.push(Paged { path: "{ids[ids.size - 1]}/{name}" }) }
     borrowed = dee.get("/boards?limit=1").text_at("next")
-    strays = ["null", "0", "f".repeat(32), "{ids[1]}0", coop.creek, borrowed]
+    strays = ["null", "0", "x".repeat(9_000), "f".repeat(32), "{ids[1]}0", coop.creek, borrowed]
     for edit list in lists {
       list.collect_cursors(dee)
       all = list.ids(dee, "")
