@@ -1,9 +1,7 @@
 # Notes
 
 ## Open questions for the owner
-- **Should answering all of a question reach a part that has been sent up?** The ticket says that
-  every waiting part gets the answer, but rule 7 lets only a board's own delegates act on its inbox.
-  Rule 7 is kept, so that part goes on waiting unless the caller is a delegate there too.
+None.
 
 ## Rules that must always hold
 1. I count once toward a question, however many of my questions and seconds it carries, and by
@@ -51,7 +49,7 @@
   final.
 - Answering all of a question answers its waiting parts at the boards where the caller is a
   delegate, and signs each at the part's own board. If some wait but none is at such a board, it
-  gets 403 `not_a_delegate`.
+  gets 403 `not_a_delegate`. So a part that was sent up goes on waiting for the board that holds it.
 - In an inbox, one supporter is worth one day's wait. The wait runs from when the oldest original
   that an entry is for was asked.
 - Of two questions with the same score, the one whose id was made first ranks higher.
@@ -64,6 +62,7 @@
 - A name has up to 64 bytes and no `/`. It can't be an email address, so it has no `@` after its
   first character. An older account with such an `@` can't be seated, so its owner has to join
   again under another name.
+- Two names may look alike, as with a Latin and a Cyrillic "a", and a signature shows only the name.
 - Boards can't be moved, renamed or removed, and two may have the same name. Accounts can't be
   renamed or deleted.
 - An earlier release could leave several offices. They all work until a start makes a new one.
@@ -85,7 +84,8 @@
 - Only that quota limits how often a question is divided. A second updates every part while other
   writes wait, which takes about 0.15 s for 5,000 parts. At 80,000 it's refused with 422, and 100
   reports that lead to the question take 15 s to list. Giving or withdrawing a second gets 413 if
-  the parts and their answers come to over 64 MiB.
+  the parts and their answers come to over 64 MiB. At about 240,000 parts, the question's asker
+  gets 422 for a second on any other.
 - Each part keeps its own copy of an answer. Answering all of a question is refused whole, with 413
   or 422, past 64 MiB or about a second's work. That's about 2,000 parts with the longest answer, or
   20,000 with a short one, so answer such a question a branch at a time.

@@ -29,6 +29,12 @@ before the release that added that list aren't known,** and aren't on it.
 a network, put it behind a TLS proxy, set `STET_BEHIND_PROXY=https`, and list the names that it
 answers to in `HOSTS`.
 
+To limit its memory, set `STET_MEMORY`, as in `STET_MEMORY=2G`. Otherwise it may use all that its
+container or machine has, and many large requests at once can take gigabytes, even from an account
+with no seat. All of the data is kept in memory, so allow at least twice what that takes. Once three
+quarters of the limit is in use, a member's write that adds data gets 507, and reads go on. Give it
+512M or more, since with 128M a nearly full store had no room to reset a password.
+
 This takes one question up a tier and back:
 
 ```sh
@@ -157,8 +163,12 @@ A list is `{items, next}`. It takes `?limit=`, from 1 to 100, and goes on at `?f
 long as it has a `next`. A `from` that the list couldn't have given gets the first page. A refusal
 is `{error, message}`. NOTES.md has the other rules and limits.
 
-Send an `Idempotency-Key` header to make a write safe to retry. Giving or withdrawing a second is
-safe to repeat anyway, so those ignore the header, and are carried out each time.
+**A token lasts 30 days** from its login, however much it's used, and then gets 401. An account has
+up to 20 at once, and another login ends the one that was used least recently.
+
+Send an `Idempotency-Key` header to make a write safe to retry. **A key lasts 24 hours,** and a
+repeat after that is a new request, which may ask a question twice. Giving or withdrawing a second
+is safe to repeat anyway, so those ignore the header, and are carried out each time.
 
 If a member forgets their password, the office resets it, and they get their own account back with
 its seats, questions and seconds. **A reset lets the office sign in as that member,** so the member

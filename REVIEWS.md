@@ -1,5 +1,9 @@
 # Reviews
 
+The owner has decided every gap below. The first review's 1, 4 and 7 and the second's 2 were mended,
+as far as README.md now says, and it also covers the second's 1, 3 and 5. The rest are accepted as
+they are.
+
 ## 2027-01-08, at e47dfb0: no bug found
 
 All of this was tried on the built server, over HTTP.

@@ -1,6 +1,6 @@
 import json
-import server/scenarios { Reply, anonymous, as_user }
-import ../scenes { Cooperative, refusal, with_cooperative }
+import server/scenarios { Reply, anonymous, as_user, day, move_clock }
+import ../scenes { Cooperative, ask, refusal, with_cooperative }
 
 with scenarios
 
@@ -14,6 +14,22 @@ test "an email address is refused as a name, and leaves no account behind" {
       expect refusal(enter("/join", name)) == "400 bad_name"
       expect enter("/login", name).status() == 401
     }
+  })
+}
+
+test "a key lasts 24 hours, and a token 30 days, however much it's used" {
+  with_cooperative(coop => {
+    ann = coop.grower("ann", coop.creek).with_header("idempotency-key", "key")
+    first = ask(ann, coop.creek, "Why?")
+    move_clock(day - 1m)
+    expect ask(ann, coop.creek, "Why?") == first
+    move_clock(2m)
+    expect ask(ann, coop.creek, "Why?") != first
+
+    move_clock(day * 29 - 2m)
+    expect ann.get("/me/seats").status() == 200
+    move_clock(2m)
+    expect ann.get("/me/seats").status() == 401
   })
 }
 
