@@ -78,9 +78,10 @@ None.
 - A request's body has up to 256 KiB. A division's has up to 512 KiB, which fits 5,000 ids in all
   beside 20 of the longest texts. One that needs more than about a second's work gets 422.
 - In a week, a member may ask 100 questions, and a delegate's steps may make 5,000.
-- The quota counts only questions. A part for only some askers lists all that it carries, so 20
-  parts that are each for nearly all of 5,000 originals keep about 11 MB of memory, and a delegate
-  who did that all week could add gigabytes. The office can unseat one who fills the store.
+- The quota counts only questions. A part that carries less than its source lists all that it
+  carries, so 20 parts that are each for nearly all of 5,000 originals keep about 11 MB of memory,
+  and a delegate who did that all week could add gigabytes. The office can unseat one who fills the
+  store.
 - Only that quota limits how often a question is divided. A second updates every part while other
   writes wait, which takes about 0.15 s for 5,000 parts. At 80,000 it's refused with 422, and 100
   reports that lead to the question take 15 s to list. Giving or withdrawing a second gets 413 if

@@ -82,10 +82,10 @@ call "$rae" POST "/questions/$sent/divide" '{"parts":[
 
 Each part has one supporter, and Ann's report has only the first.
 
-A question **carries** itself and all that its sources carry, unless it's a part with a `for`. Its
-supporters are those who asked or seconded anything that it carries, and its wait runs from the
-oldest original that it's for. A question's report and history have only the questions that carry
-it, while `sources`, `became` and the ancestry show every link.
+A question **carries** itself and all that its sources carry, except that a part with a `for` may
+keep only some of that. Its supporters are those who asked or seconded anything that it carries, and
+its wait runs from the oldest original that it's for. A question's report and history have only the
+questions that carry it, while `sources`, `became` and the ancestry show every link.
 
 - A plain text is for everyone that the divided question is for.
 - `for` names questions that the divided one carries. Each id stands for the originals that both it
@@ -261,5 +261,8 @@ them all, took 80 ms. With 300,000 accounts, a start that replaced the office to
 With 5,000 originals and 25,000 seconds behind a national question, dividing it into 20 parts of 250
 took 0.1 s. A second or a page of 100 reports then took up to 30 ms. Sixteen divisions of 512 KiB
 at once took the service from 20 MB to 100 MB.
+
+Dividing 5,000 originals by naming their 10,000 halves took 0.1 s. A division looks at all that has
+come from the ids that each part names, so with 35,000 other parts of the same bundle it took 0.3 s.
 
 Answering 4,751 parts in one go took 0.2 s with a short text, and 1,901 with the longest, 0.7 s.

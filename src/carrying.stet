@@ -1,6 +1,5 @@
 // Which questions carry an earlier one, and so get its support and answer to it. A question carries
-// itself and all that its sources do, except that a part for only some of those has a share of
-// them.
+// itself and all that its sources do, except that a part with a `for` may have only a share.
 // Carrying doesn't chain: if B carries A and C carries B, C may still be only for others.
 part proofs/carried, proofs/walks
 
