@@ -72,12 +72,15 @@ None.
   in between, even with the right one.
 - Repeating a change of password that went through gets 401, since its token has ended, so log in
   with the new one. Repeating a reset under the same `Idempotency-Key` gets 409 `already_done`.
-- A question has up to 1,000 characters, and an answer up to 8,000. Neither may be blank, nor may a
-  board's name. A text of only invisible characters counts as blank.
+- An `Idempotency-Key` is its sender's own, and outlasts a restart. Another request under the same
+  key gets 409 `key_reused`.
+- A question has up to 1,000 characters, an answer up to 8,000 and a board's name up to 100. None
+  may be blank, and a text of only invisible characters counts as blank.
 - One step combines 2 to 200 questions, or divides one into 2 to 20.
 - A request's body has up to 256 KiB. A division's has up to 512 KiB, which fits 5,000 ids in all
   beside 20 of the longest texts. One that needs more than about a second's work gets 422.
-- In a week, a member may ask 100 questions, and a delegate's steps may make 5,000.
+- In a week, a member may ask 100 questions, and a delegate's steps may make 5,000, counting sends.
+  A request that would pass either quota gets 409 `over_quota`, and makes nothing.
 - The quota counts only questions. A part that carries less than its source lists all that it
   carries, so 20 parts that are each for nearly all of 5,000 originals keep about 11 MB of memory,
   and a delegate who did that all week could add gigabytes. The office can unseat one who fills the
@@ -92,4 +95,5 @@ None.
   20,000 with a short one, so answer such a question a branch at a time.
 - If the report from answering all of a question is over about 1 MiB, a repeat under the same
   `Idempotency-Key` gets 409 `already_done`.
+- A page has 25 items unless it's given a `limit`.
 - In a list of reports, each has its first five parts. `GET /questions/:id?from=` gives the rest.
