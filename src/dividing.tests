@@ -4,7 +4,7 @@ import tasks
 import server/scenarios { Reply, TestClient, kill, move_clock, start }
 import ./scenes {
   Cooperative, answer, answer_all, ask, column, combine, created, divide, divide_for, refusal,
-  second, send_up, try_dividing, with_cooperative,
+  second, send_up, try_dividing, with_cooperative, withdraw,
 }
 
 with scenarios
@@ -148,9 +148,9 @@ test "seconds that come and go after a division reach the parts that carry them"
     expect second(creek.eve, c).status() == 200 and creek.supporters([p, q]) == [2, 3]
     expect second(creek.ann, creek.b).status() == 200 and creek.supporters([p, q]) == [2, 4]
 
-    expect creek.eve.delete("/questions/{creek.a}/second").status() == 200
+    expect withdraw(creek.eve, creek.a).status() == 200
     expect creek.supporters([p, q]) == [2, 4]
-    expect creek.eve.delete("/questions/{c}/second").status() == 200
+    expect withdraw(creek.eve, c).status() == 200
     expect creek.supporters([p, q]) == [1, 3]
   })
 }
@@ -338,7 +338,7 @@ test "seconds that come and go during a division count toward the right parts" {
     statuses = simulate(only: [], () => tasks.map_index(4, i => {
       reply = match i {
         0 => second(creek.eve, creek.a)
-        1 => creek.cyd.delete("/questions/{creek.b}/second")
+        1 => withdraw(creek.cyd, creek.b)
         else => try_dividing(creek.rae, u, [[creek.a], [creek.b]])
       }
 

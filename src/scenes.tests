@@ -78,6 +78,10 @@ pub fn Cooperative.seat(self, name: Str, board: Str, role: Str) -> Reply {
   @office.put("/boards/{board}/seats/{name}", json.object().put("role", role).finish())
 }
 
+pub fn Cooperative.unseat(self, name: Str, board: Str) -> Reply {
+  @office.delete("/boards/{board}/seats/{name}")
+}
+
 pub fn Cooperative.grower(self, name: Str, board: Str) -> TestClient {
   @admit(name, board, "grower")
 }
@@ -115,6 +119,7 @@ pub fn ask(grower: TestClient, board: Str, text: Str) -> Text {
 }
 
 pub fn second(grower: TestClient, id: Str) -> Reply { grower.put("/questions/{id}/second", "") }
+pub fn withdraw(grower: TestClient, id: Str) -> Reply { grower.delete("/questions/{id}/second") }
 
 pub fn reword(delegate: TestClient, id: Str, text: Str) -> Reply {
   delegate.post("/questions/{id}/reword", wording(text))

@@ -3,7 +3,7 @@ import tasks
 import server/scenarios { day, kill, move_clock, start }
 import ../scenes {
   answer, ask, column, combine, created, divide, refusal, reword, second, send_up, with_cooperative,
-  add_board, wording,
+  add_board, wording, withdraw,
 }
 
 with scenarios
@@ -38,9 +38,9 @@ test "a reworded question keeps its supporters and its wait, and gets later seco
     // Neither Ann nor Bo counts again for backing both wordings.
     expect second(bo, rough).int_at("supporters") == 2
     for grower in [ann, bo] { expect second(grower, smooth).int_at("supporters") == 2 }
-    expect bo.delete("/questions/{rough}/second").int_at("supporters") == 1
+    expect withdraw(bo, rough).int_at("supporters") == 1
     expect coop.inbox(coop.creek) == ["Smooth: 2", "Later: 1"]
-    expect bo.delete("/questions/{smooth}/second").int_at("supporters") == 1
+    expect withdraw(bo, smooth).int_at("supporters") == 1
   })
 }
 
@@ -191,7 +191,7 @@ test "seconds that come and go while a question is combined and sent still count
     statuses = simulate(only: [], () => tasks.map_index(4, i => {
       reply = match i {
         0 | 1 => second(bo, ids[i])
-        2 => cy.delete("/questions/{ids[0]}/second")
+        2 => withdraw(cy, ids[0])
         else => send_up(dee, created(combine(dee, ids, "Fees?")))
       }
 

@@ -2,7 +2,7 @@ import tasks
 import server/scenarios { day, kill, move_clock, start, stored_rows }
 import ../scenes {
   Neighbors, ask, created, refusal, second, send_up, sign_up, with_cooperative, with_neighbors,
-  wording,
+  wording, withdraw,
 }
 
 with scenarios
@@ -52,12 +52,10 @@ test "a neighbor's second counts once, and can be withdrawn" {
     (ann, bo) = (coop.grower("ann", coop.creek), coop.grower("bo", coop.creek))
     id = ask(ann, coop.creek, "When is the pool paid?")
     for _ in 0..2 { expect second(bo, id).int_at("supporters") == 2 }
-    for _ in 0..2 {
-      expect bo.delete("/questions/{id}/second").int_at("supporters") == 1
-    }
+    for _ in 0..2 { expect withdraw(bo, id).int_at("supporters") == 1 }
 
     expect refusal(second(ann, id)) == "409 own_question"
-    expect refusal(ann.delete("/questions/{id}/second")) == "409 own_question"
+    expect refusal(withdraw(ann, id)) == "409 own_question"
     expect refusal(second(coop.grower("cy", coop.ridge), id)) == "403 not_a_grower"
     expect second(bo, "nothing").status() == 404
   })
@@ -65,30 +63,28 @@ test "a neighbor's second counts once, and can be withdrawn" {
 
 test "a grower who has lost their seat, or moved, can withdraw their second and do no more" {
   with_neighbors((coop, Neighbors { ann, bob, question }) => {
-    (cyd, path) = (coop.grower("cyd", coop.creek), "/questions/{question}/second")
+    cyd = coop.grower("cyd", coop.creek)
     expect second(cyd, question).status() == 200
     _ = created(send_up(coop.delegate("dee", coop.creek), question))
-    for name in ["ann", "bob", "cyd"] {
-      expect coop.office.delete("/boards/{coop.creek}/seats/{name}").status() == 204
-    }
+    for name in ["ann", "bob", "cyd"] { expect coop.unseat(name, coop.creek).status() == 204 }
 
     expect coop.seat("cyd", coop.ridge, "grower").status() == 200
     expect refusal(second(bob, question)) == "403 not_a_grower"
     expect coop.inbox(coop.plains) == ["Why?: 3"]
 
-    withdrawn = bob.delete(path)
+    withdrawn = withdraw(bob, question)
     expect withdrawn.status() == 200 and coop.inbox(coop.plains) == ["Why?: 2"]
     expect withdrawn.text_at("text") == "Why?" and withdrawn.int_at("supporters") == 2
-    expect cyd.delete(path).status() == 200 and coop.inbox(coop.plains) == ["Why?: 1"]
+    expect withdraw(cyd, question).status() == 200 and coop.inbox(coop.plains) == ["Why?: 1"]
 
     kill()
     start([])
     for leaver in [ann, bob, cyd] {
-      expect refusal(leaver.delete(path)) == "403 not_a_grower"
+      expect refusal(withdraw(leaver, question)) == "403 not_a_grower"
       expect refusal(second(leaver, question)) == "403 not_a_grower"
     }
 
-    expect bob.delete("/questions/nothing/second").status() == 404
+    expect withdraw(bob, "nothing").status() == 404
     expect refusal(bob.get("/questions/{question}")) == "403 no_seat"
     expect coop.inbox(coop.plains) == ["Why?: 1"]
   })
@@ -97,8 +93,8 @@ test "a grower who has lost their seat, or moved, can withdraw their second and 
 test "withdrawals that race the loss of a seat take away just one supporter" {
   with_neighbors((coop, Neighbors { bob, question, .. }) => {
     statuses = simulate(only: [], () => tasks.map_index(3, i => match i {
-      0 => coop.office.delete("/boards/{coop.creek}/seats/bob").status()
-      else => bob.delete("/questions/{question}/second").status()
+      0 => coop.unseat("bob", coop.creek).status()
+      else => withdraw(bob, question).status()
     }))
 
     // The later withdrawal has nothing to withdraw, so it needs the seat.
@@ -112,7 +108,7 @@ test "a second is carried out each time, whatever its key, while a question is a
     (ann, bob) = (coop.grower("ann", coop.creek), coop.grower("bob", coop.creek))
     (id, keyed) = (ask(ann, coop.creek, "Why?"), bob.with_header("idempotency-key", "k"))
     expect second(keyed, id).status() == 200
-    expect bob.delete("/questions/{id}/second").status() == 200
+    expect withdraw(bob, id).status() == 200
     expect second(keyed, id).status() == 200 and coop.inbox(coop.creek) == ["Why?: 2"]
 
     asker = bob.with_header("idempotency-key", "j")
@@ -120,7 +116,7 @@ test "a second is carried out each time, whatever its key, while a question is a
     expect bob.get("/me/questions").int_at("items.size") == 1
 
     for client in [keyed, asker] {
-      expect client.delete("/questions/{id}/second").int_at("supporters") == 1
+      expect withdraw(client, id).int_at("supporters") == 1
       expect second(client, id).int_at("supporters") == 2
     }
   })
@@ -131,8 +127,7 @@ test "a second or a withdrawal that changes nothing stores nothing, even under a
     (cyd, before) = (coop.grower("cyd", coop.creek), stored_rows())
     for key in ["a", "b", "c".repeat(1_000)] {
       expect second(bob.with_header("idempotency-key", key), question).status() == 200
-      expect cyd.with_header("idempotency-key", key).delete("/questions/{question}/second").status()
-        == 200
+      expect withdraw(cyd.with_header("idempotency-key", key), question).status() == 200
       expect stored_rows() == before
     }
   })

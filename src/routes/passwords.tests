@@ -4,6 +4,7 @@ import server/scenarios { anonymous, as_user, checkpoint, count_writes_containin
 import ../scenes {
   Cooperative, Neighbors, ask, change_password, column, first_password, log_in, refusal,
   reset_password, restart_with_office, second, sign_up, try_login, with_cooperative, with_neighbors,
+  withdraw,
 }
 
 with scenarios
@@ -81,7 +82,7 @@ test "a grower who forgets their password gets their own account back, and count
     expect column(back.get("/me/seats"), "items", "board") == [coop.creek]
     expect column(back.get("/me/questions"), "items", "question.id") == [own]
     expect second(back, question).int_at("supporters") == 2
-    expect back.delete("/questions/{question}/second").int_at("supporters") == 1
+    expect withdraw(back, question).int_at("supporters") == 1
   })
 }
 

@@ -14,8 +14,8 @@ test "a member reads a board only while they have a seat somewhere" {
     expect ann.get("/boards/{coop.ridge}/seats").int_at("items.size") == 0
     expect ann.get("/boards/nowhere/seats").status() == 404
 
-    expect coop.office.delete("/boards/{coop.creek}/seats/ann").status() == 204
-    expect coop.office.delete("/boards/{coop.creek}/seats/ann").status() == 404
+    expect coop.unseat("ann", coop.creek).status() == 204
+    expect coop.unseat("ann", coop.creek).status() == 404
     expect refusal(ann.get("/boards/{coop.creek}/seats")) == "403 no_seat"
   })
 }

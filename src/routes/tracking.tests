@@ -2,6 +2,7 @@ import random
 import server/scenarios { TestClient, move_clock }
 import ../scenes {
   answer, ask, column, combine, created, divide, refusal, reword, second, send_up, with_cooperative,
+  withdraw,
 }
 
 with scenarios
@@ -47,7 +48,7 @@ test "a question that's left behind shows its author its position, even once the
     expect ann.get("/me/questions").int_at("items.0.parts.items.0.position.rank") == 3
 
     _ = created(send_up(dee, others[0]))
-    expect coop.office.delete("/boards/{coop.creek}/seats/ann").status() == 204
+    expect coop.unseat("ann", coop.creek).status() == 204
     expect ann.get("/me/questions").int_at("items.0.parts.items.0.position.rank") == 2
     expect ann.get("/questions/{left}").int_at("question.position.out_of") == 2
     expect refusal(ann.get("/questions/{others[1]}")) == "403 no_seat"
@@ -214,7 +215,7 @@ test "a member's lists have just their own questions and seconds, newest first" 
     anns = ["A", "B", "C"].map(text => ask(ann, coop.creek, text))
     for id in anns { expect second(bo, id).status() == 200 }
     expect second(ann, ask(bo, coop.creek, "D")).status() == 200
-    expect bo.delete("/questions/{anns[1]}/second").status() == 200
+    expect withdraw(bo, anns[1]).status() == 200
 
     expect column(ann.get("/me/questions"), "items", "question.text") == ["C", "B", "A"]
     expect column(bo.get("/me/seconds"), "items", "question.text") == ["C", "A"]
@@ -226,7 +227,7 @@ test "someone who loses their seat can't read a stored reply again" {
     (ann, dee) = (coop.grower("ann", coop.creek), coop.delegate("dee", coop.creek))
     (id, retrying) = (ask(ann, coop.creek, "Other"), dee.with_header("idempotency-key", "answer"))
     for _ in 0..2 { expect answer(retrying, id, "Yes.").contains("Other") }
-    expect coop.office.delete("/boards/{coop.creek}/seats/dee").status() == 204
+    expect coop.unseat("dee", coop.creek).status() == 204
     expect not answer(retrying, id, "Yes.").contains("Other")
   })
 }
@@ -237,7 +238,7 @@ test "someone who loses their seat can follow only what they asked, and their se
     (own, other) = (ask(ann, coop.creek, "Own"), ask(dee, coop.creek, "Other"))
     retrying = ann.with_header("idempotency-key", "second")
     expect second(retrying, other).status() == 200
-    expect coop.office.delete("/boards/{coop.creek}/seats/ann").status() == 204
+    expect coop.unseat("ann", coop.creek).status() == 204
 
     for path in ["", "/history", "/ancestry", "/askers"] {
       expect ann.get("/questions/{own}{path}").status() == 200
