@@ -1,38 +1,12 @@
 // Answering all of a question's parts in one request, through the real server.
 import tasks
-import server/scenarios { Reply, TestClient, kill, start }
+import server/scenarios { Reply, kill, start }
+import ./creek { Creek, with_creek }
 import ./scenes {
-  Cooperative, answer, answer_all, ask, column, combine, created, divide, divide_for, refusal,
-  reword, send_up, with_cooperative,
+  answer, answer_all, ask, column, combine, created, divide, divide_for, refusal, reword, send_up,
 }
 
 with scenarios
-
-// Ann has asked `a`. Dee is Creek's delegate, and Rae is Plains'.
-data Creek {
-  coop: Cooperative,
-  ann: TestClient,
-  bob: TestClient,
-  dee: TestClient,
-  rae: TestClient,
-  a: Text,
-}
-
-fn with_creek(scene: fn(Creek)) {
-  with_cooperative(coop => {
-    (ann, bob) = (coop.grower("ann", coop.creek), coop.grower("bob", coop.creek))
-    (dee, rae) = (coop.delegate("dee", coop.creek), coop.delegate("rae", coop.plains))
-    scene(Creek { coop, ann, bob, dee, rae, a: ask(ann, coop.creek, "Drying?") })
-  })
-}
-
-fn Creek.report(self, id: Str) -> Reply { @dee.get("/questions/{id}") }
-
-// Bob asks a question, and Dee combines Ann's with it. Returns his, and the combined one.
-fn Creek.bundle(self) -> (Text, Text) {
-  b = ask(@bob, @coop.creek, "Rail cars?")
-  (b, created(combine(@dee, [@a, b], "Drying and rail cars?")))
-}
 
 // A report's status, and how many of its parts are answered and waiting.
 fn progress(report: Reply) -> (Text, Int, Int) {
@@ -88,8 +62,8 @@ test "a part that has an answer keeps it, and an answered question can't be answ
 
 test "a shared part is answered for all its askers, and one that's only for others is left" {
   with_creek(creek => {
-    (b, bundle) = creek.bundle()
-    parts = divide_for(creek.dee, bundle, [[creek.a], [b], none])
+    b = creek.ask_b()
+    parts = divide_for(creek.dee, creek.bundle(b), [[creek.a], [b], none])
     reply = answer_all(creek.dee, creek.a, "In May.")
     expect progress(reply) == ("answered", 2, 0) and of_parts(reply, "id") == [parts[0], parts[2]]
     expect of_parts(reply, "answer.text") == ["In May.", "In May."]
@@ -103,8 +77,8 @@ test "a shared part is answered for all its askers, and one that's only for othe
 
 test "a regional delegate answers all of one part of a bundle" {
   with_creek(creek => {
-    (b, bundle) = creek.bundle()
-    u = created(send_up(creek.dee, bundle))
+    b = creek.ask_b()
+    u = created(send_up(creek.dee, creek.bundle(b)))
     q = divide_for(creek.rae, u, [[creek.a], [b]])[1]
     halves = divide(creek.rae, q, ["When?", "How many?"])
 

@@ -1,64 +1,28 @@
 // Divisions that say whose each part is, through the real server.
 import json
 import tasks
-import server/scenarios { Reply, TestClient, kill, move_clock, start }
+import server/scenarios { kill, move_clock, start }
+import ./creek { Creek, with_creek }
 import ./scenes {
-  Cooperative, answer, answer_all, ask, column, combine, created, divide, divide_for, refusal,
-  second, send_up, try_dividing, with_cooperative, withdraw,
+  answer, answer_all, ask, column, combine, created, divide, divide_for, refusal, second, send_up,
+  try_dividing, withdraw,
 }
 
 with scenarios
 
-// Ann has asked `a`. Then Bob asked `b`, and Cyd seconded it. Dee is Creek's delegate, and Rae is
-// Plains'.
-data Creek {
-  coop: Cooperative,
-  ann: TestClient,
-  bob: TestClient,
-  cyd: TestClient,
-  eve: TestClient,
-  dee: TestClient,
-  rae: TestClient,
-  a: Text,
-  b: Text,
-}
+// The scene is given `b` as well.
+fn with_two_questions(scene: fn(Creek, Text)) { with_creek(creek => scene(creek, creek.ask_b())) }
 
-// `meanwhile` runs between the two questions, and is given Eve.
-fn Creek.new(coop: Cooperative, meanwhile: fn(TestClient)) -> Creek {
-  (ann, bob) = (coop.grower("ann", coop.creek), coop.grower("bob", coop.creek))
-  (cyd, eve) = (coop.grower("cyd", coop.creek), coop.grower("eve", coop.creek))
-  (dee, rae) = (coop.delegate("dee", coop.creek), coop.delegate("rae", coop.plains))
-  a = ask(ann, coop.creek, "Drying?")
-  meanwhile(eve)
-  b = ask(bob, coop.creek, "Rail cars?")
-  expect second(cyd, b).status() == 200
-  Creek { coop, ann, bob, cyd, eve, dee, rae, a, b }
-}
+// Combines `a` and `b`, and sends that to Plains. Returns the question that waits there.
+fn Creek.send_bundle(self, b: Text) -> Text { created(send_up(@dee, @bundle(b))) }
 
-fn with_creek(scene: fn(Creek)) {
-  with_cooperative(coop => scene(Creek(coop, _ => {})))
-}
-
-// Combines `a` and `b`, and sends that to Plains. Returns both of those questions.
-fn Creek.bundle(self) -> (Text, Text) {
-  combined = created(combine(@dee, [@a, @b], "Drying and rail cars?"))
-  (combined, created(send_up(@dee, combined)))
-}
-
-// Divides the bundle into a part for `a` and one for `b`.
-fn Creek.separate(self, bundle: Str) -> (Text, Text) {
-  parts = divide_for(@rae, bundle, [[@a], [@b]])
+// Divides the question at Plains into a part for `a` and one for `b`.
+fn Creek.separate(self, sent: Str, b: Text) -> (Text, Text) {
+  parts = divide_for(@rae, sent, [[@a], [b]])
   (parts[0], parts[1])
 }
 
-fn Creek.report(self, id: Str) -> Reply { @dee.get("/questions/{id}") }
-fn Creek.status(self, id: Str) -> Text { @report(id).text_at("status") }
-fn Creek.parts(self, id: Str) -> List<Text> { column(@report(id), "parts.items", "id") }
 fn Creek.first_asked(self, id: Str) -> Text { @report(id).text_at("question.first_asked") }
-
-fn Creek.supporters(self, ids: [Text]) -> List<Int> {
-  ids.map(id => @report(id).int_at("question.supporters"))
-}
 
 // `list` is "history", "ancestry" or "askers".
 fn Creek.listed(self, id: Str, list: Str) -> List<Text> {
@@ -66,11 +30,12 @@ fn Creek.listed(self, id: Str, list: Str) -> List<Text> {
 }
 
 test "each part has just its own askers' support and wait, and answers just them" {
-  with_cooperative(coop => {
-    creek = Creek(coop, _ => move_clock(1h))
-    (a, b) = (creek.a, creek.b)
-    (c, u) = creek.bundle()
-    (p, q) = creek.separate(u)
+  with_creek(creek => {
+    move_clock(1h)
+    (a, b) = (creek.a, creek.ask_b())
+    c = creek.bundle(b)
+    u = created(send_up(creek.dee, c))
+    (p, q) = creek.separate(u, b)
     expect creek.report(a).int_at("parts.items.0.position.rank") == 2
     expect creek.report(a).int_at("parts.items.0.position.out_of") == 2
     expect answer(creek.rae, q, "In May.").status() == 200
@@ -97,11 +62,11 @@ test "each part has just its own askers' support and wait, and answers just them
 }
 
 test "a division is refused if it leaves someone out, or names what isn't behind it" {
-  with_creek(creek => {
-    (a, u) = (creek.a, creek.bundle().1)
+  with_two_questions((creek, b) => {
+    (a, u) = (creek.a, creek.send_bundle(b))
     e = ask(creek.eve, creek.coop.creek, "Seed?")
     left_out = try_dividing(creek.rae, u, [[a], [a]])
-    expect refusal(left_out) == "409 left_out" and left_out.text_at("message").contains(creek.b)
+    expect refusal(left_out) == "409 left_out" and left_out.text_at("message").contains(b)
 
     expect try_dividing(creek.rae, u, [none, []]).status() == 400
     expect try_dividing(creek.rae, u, [none, ["nothing"]]).status() == 404
@@ -125,9 +90,9 @@ test "a division is refused if it leaves someone out, or names what isn't behind
 }
 
 test "a plain text is for everyone, and a question waits for all of its own parts" {
-  with_creek(creek => {
-    (a, b) = (creek.a, creek.b)
-    parts = divide_for(creek.rae, creek.bundle().1, [[a], [b, b], none])
+  with_two_questions((creek, b) => {
+    a = creek.a
+    parts = divide_for(creek.rae, creek.send_bundle(b), [[a], [b, b], none])
     (p, q, r) = (parts[0], parts[1], parts[2])
     expect creek.supporters(parts) == [1, 2, 3]
 
@@ -141,12 +106,13 @@ test "a plain text is for everyone, and a question waits for all of its own part
 }
 
 test "seconds that come and go after a division reach the parts that carry them" {
-  with_creek(creek => {
-    (c, u) = creek.bundle()
-    (p, q) = creek.separate(u)
+  with_two_questions((creek, b) => {
+    c = creek.bundle(b)
+    u = created(send_up(creek.dee, c))
+    (p, q) = creek.separate(u, b)
     expect second(creek.eve, creek.a).status() == 200 and creek.supporters([p, q]) == [2, 2]
     expect second(creek.eve, c).status() == 200 and creek.supporters([p, q]) == [2, 3]
-    expect second(creek.ann, creek.b).status() == 200 and creek.supporters([p, q]) == [2, 4]
+    expect second(creek.ann, b).status() == 200 and creek.supporters([p, q]) == [2, 4]
 
     expect withdraw(creek.eve, creek.a).status() == 200
     expect creek.supporters([p, q]) == [2, 4]
@@ -156,9 +122,10 @@ test "seconds that come and go after a division reach the parts that carry them"
 }
 
 test "a national delegate names a whole bundle, and divides a part again" {
-  with_creek(creek => {
-    (coop, a, b) = (creek.coop, creek.a, creek.b)
-    (c, u) = creek.bundle()
+  with_two_questions((creek, b) => {
+    (coop, a) = (creek.coop, creek.a)
+    c = creek.bundle(b)
+    u = created(send_up(creek.dee, c))
     expect second(creek.eve, c).status() == 200
     r = ask(coop.grower("rob", coop.ridge), coop.ridge, "Roads?")
     v = created(send_up(coop.delegate("rid", coop.ridge), r))
@@ -177,8 +144,8 @@ test "a national delegate names a whole bundle, and divides a part again" {
 }
 
 test "a question carries another only along steps that are all for one original" {
-  with_creek(creek => {
-    (a, b) = (creek.a, creek.b)
+  with_two_questions((creek, b) => {
+    a = creek.a
     halves = divide_for(creek.dee, a, [none, none])
     expect second(creek.eve, halves[0]).status() == 200
     y = created(combine(creek.dee, [halves[0], b], "Y?"))
@@ -204,28 +171,27 @@ test "a question carries another only along steps that are all for one original"
 }
 
 test "an inbox ranks each part by its own wait, and parts can be combined again" {
-  with_cooperative(coop => {
-    var e = ""
-    creek = Creek(coop, eve => {
-      move_clock(24h)
-      e = ask(eve, coop.creek, "Seed?")
-      move_clock(48h)
-    })
+  with_creek(creek => {
+    coop = creek.coop
+    move_clock(24h)
+    e = ask(creek.eve, coop.creek, "Seed?")
+    move_clock(48h)
+    b = creek.ask_b()
 
     f = created(send_up(creek.dee, e))
-    (p, q) = creek.separate(creek.bundle().1)
+    (p, q) = creek.separate(creek.send_bundle(b), b)
     expect column(creek.rae.get("/boards/{coop.plains}/inbox"), "items", "id") == [p, f, q]
 
     z = created(combine(creek.rae, [p, q], "Both again?"))
     expect creek.supporters([z]) == [3] and creek.first_asked(z) == creek.first_asked(creek.a)
-    expect creek.parts(creek.a) == [z] and creek.parts(creek.b) == [z]
+    expect creek.parts(creek.a) == [z] and creek.parts(b) == [z]
   })
 }
 
 test "of several who would have no part, the refusal names the oldest" {
-  with_creek(creek => {
+  with_two_questions((creek, b) => {
     e = ask(creek.eve, creek.coop.creek, "Seed?")
-    all = created(combine(creek.dee, [e, creek.b, creek.a], "All?"))
+    all = created(combine(creek.dee, [e, b, creek.a], "All?"))
     expect try_dividing(creek.dee, all, [[e], [e]]).text_at("message")
       == "no part is for the question {creek.a}"
   })
@@ -239,7 +205,7 @@ fn Creek.halve(self) -> (Text, Text) {
 }
 
 test "a part for one half of a question gets neither the other's support nor its answer" {
-  with_creek(creek => {
+  with_two_questions((creek, _) => {
     (a, (p, q)) = (creek.a, creek.halve())
     z = created(combine(creek.dee, [p, q], "Both?"))
     parts = divide_for(creek.dee, z, [[p], [q]])
@@ -261,7 +227,7 @@ test "a part for one half of a question gets neither the other's support nor its
 }
 
 test "each half needs a part, and naming their original doesn't bring a lost half back" {
-  with_creek(creek => {
+  with_two_questions((creek, _) => {
     (a, (p, q)) = (creek.a, creek.halve())
     z = created(combine(creek.dee, [p, q], "Both?"))
     left_out = try_dividing(creek.dee, z, [[p], [p]])
@@ -278,7 +244,7 @@ test "each half needs a part, and naming their original doesn't bring a lost hal
 }
 
 test "two bundles that each have half of a question come apart again at the board above" {
-  with_creek(creek => {
+  with_two_questions((creek, _) => {
     (a, (p, q)) = (creek.a, creek.halve())
     (b, c) = (ask(creek.bob, creek.coop.creek, "Gas?"), ask(creek.cyd, creek.coop.creek, "Cars?"))
     d = created(combine(creek.dee, [p, b], "Drying?"))
@@ -295,8 +261,8 @@ test "two bundles that each have half of a question come apart again at the boar
 }
 
 test "a part keeps a step whose way here is through one that the divided question has lost" {
-  with_creek(creek => {
-    (a, b, (p, q)) = (creek.a, creek.b, creek.halve())
+  with_two_questions((creek, b) => {
+    (a, (p, q)) = (creek.a, creek.halve())
     bundle = created(combine(creek.dee, [p, b], "Bundle?"))
     expect second(creek.eve, bundle).status() == 200
     apart = divide_for(creek.dee, bundle, [[a], [b]])
@@ -318,7 +284,7 @@ fn largest_parts(id: Text, times: Size) -> Text {
 }
 
 test "a division has up to 512 KiB, which fits 5,000 ids beside the longest texts" {
-  with_creek(creek => {
+  with_two_questions((creek, _) => {
     divided = creek.dee.post("/questions/{creek.a}/divide", largest_parts(creek.a, 250))
     expect divided.status() == 201
     expect column(divided, "parts", "text") == List.filled(20, "🌾".repeat(1_000))
@@ -333,35 +299,35 @@ test "a division has up to 512 KiB, which fits 5,000 ids beside the longest text
 }
 
 test "seconds that come and go during a division count toward the right parts" {
-  with_creek(creek => {
-    u = creek.bundle().1
+  with_two_questions((creek, b) => {
+    u = creek.send_bundle(b)
     statuses = simulate(only: [], () => tasks.map_index(4, i => {
       reply = match i {
         0 => second(creek.eve, creek.a)
-        1 => withdraw(creek.cyd, creek.b)
-        else => try_dividing(creek.rae, u, [[creek.a], [creek.b]])
+        1 => withdraw(creek.cyd, b)
+        else => try_dividing(creek.rae, u, [[creek.a], [b]])
       }
 
       reply.status()
     }))
 
     expect statuses.sorted() == [200, 200, 201, 409]
-    expect creek.supporters(creek.parts(creek.a) + creek.parts(creek.b)) == [2, 1]
+    expect creek.supporters(creek.parts(creek.a) + creek.parts(b)) == [2, 1]
   })
 }
 
 test "whatever fails, a division is saved whole or not at all, and a retry doesn't repeat it" {
   set_time_limit(5m)
-  with_creek(creek => {
-    u = creek.bundle().1
-    named: List<List<Text>?> = [[creek.a], [creek.b]]
+  with_two_questions((creek, b) => {
+    u = creek.send_bundle(b)
+    named: List<List<Text>?> = [[creek.a], [b]]
     retrying = creek.rae.with_header("idempotency-key", "divide")
     reply = simulate(() => try_dividing(retrying, u, named))
 
-    counts = creek.supporters(creek.parts(creek.a) + creek.parts(creek.b))
+    counts = creek.supporters(creek.parts(creek.a) + creek.parts(b))
     expect counts == [1, 2]
       or (counts == [3, 3] and creek.parts(u) == [u] and reply.end is not :status(201))
     parts = divide_for(retrying, u, named)
-    expect creek.parts(creek.a) == [parts[0]] and creek.parts(creek.b) == [parts[1]]
+    expect creek.parts(creek.a) == [parts[0]] and creek.parts(b) == [parts[1]]
   })
 }
