@@ -1,6 +1,7 @@
 // Helpers for the scripts that run the built server. Each script starts in an empty folder, with
 // the program's path in PROGRAM and its address in URL.
 import exec
+import io
 import json { Json }
 import settings
 import unix
@@ -10,7 +11,9 @@ const first_password = "wheat and barley"
 
 pub data Joined is Json { token: Text }
 pub data Made is Json { id: Text }
-pub data Listed is Json { items: List<Made> }
+
+pub data Page<Item> { items: List<Item>, next: Text? }
+pub Page<Item: Json> is Json
 
 // Starts the server, and waits until it says that it's ready.
 pub fn start() -> exec.Child {
@@ -28,6 +31,13 @@ pub fn start() -> exec.Child {
   :started(server) = exec.start(program, options) else panic("the server didn't start")
   if Exec.stream(server, :output)?.next() is none { panic("the server didn't start") }
   server
+}
+
+// Starts the server on the files of a data folder that an earlier release saved.
+pub fn start_with_data(files: [(Str, [u8])]) -> exec.Child {
+  io.make_private_folders("data")
+  for (name, bytes) in files { io.save_private("data/{name}", bytes) }
+  start()
 }
 
 pub fn stop(server: exec.Child) {
@@ -48,18 +58,25 @@ pub fn enter(route: Str, name: Str, password: Str = first_password) -> web.Clien
   client
 }
 
-// Returns a local board, on which these members are delegates.
+pub fn seat_delegate(office: web.Client, name: Str, board: Str) {
+  request = web.Request { method: "PUT", body: :json(`{"role":"delegate"}`) }
+  _ = office.request("/boards/{board}/seats/{name}", request)
+}
+
+// Returns a local board. These members are delegates there, and on the two boards above it.
 pub fn set_up_boards(delegates: [Str]) -> Text {
   office = enter("login", "office")
-  var board = office.post_json<Made>("/boards", `{"name":"Nation"}`).id
-  for name in ["Plains", "Creek"] {
-    body = json.object().put("name", name).put("parent", board).put("weekly_limit", 1).finish()
-    board = office.post_json<Made>("/boards", body).id
+  var boards: List<Text> = [office.post_json<Made>("/boards", `{"name":"Nation"}`).id]
+  for above, name in ["Plains", "Creek"] {
+    body = json.object().put("name", name).put("parent", boards[above]).put("weekly_limit", 1)
+    boards.push(office.post_json<Made>("/boards", body.finish()).id)
   }
 
-  seat = web.Request { method: "PUT", body: :json(`{"role":"delegate"}`) }
-  for name in delegates { _ = office.request("/boards/{board}/seats/{name}", seat) }
-  board
+  for board in boards {
+    for name in delegates { seat_delegate(office, name, board) }
+  }
+
+  boards[2]
 }
 
 pub fn wording(text: Str) -> Text { json.object().put("text", text).finish() }
@@ -69,6 +86,11 @@ pub fn ask_quota(grower: web.Client, board: Str, text: Str) -> List<Text> {
   List.filled_by(100, _ => grower.post_json<Made>("/boards/{board}/questions", wording(text)).id)
 }
 
+pub fn combine(delegate: web.Client, ids: [Text], text: Str) -> Text {
+  body = json.object().put("questions", ids).put("text", text).finish()
+  delegate.post_json<Made>("/questions/combine", body).id
+}
+
 // A part that's for these questions.
 pub data NamedPart { text: Text, named: List<Text> }
 NamedPart is Json { named as "for" }
@@ -76,7 +98,8 @@ NamedPart is Json { named as "for" }
 pub data Part is Json { id: Text, supporters: Int }
 data Divided is Json { parts: List<Part> }
 
-pub fn divide_for(delegate: web.Client, id: Str, parts: List<NamedPart>) -> List<Part> {
+// Each part is a plain text or a NamedPart.
+pub fn divide<NewPart: Json>(delegate: web.Client, id: Str, parts: List<NewPart>) -> List<Part> {
   body = json.object().put("parts", parts).finish()
   delegate.post_json<Divided>("/questions/{id}/divide", body).parts
 }

@@ -2,9 +2,8 @@
 // kill.
 import exec
 import json { Json }
-import ./driver { Made, enter, set_up_boards, start, stop, wording }
+import ./driver { Made, divide, enter, set_up_boards, start, stop, wording }
 
-data Divided is Json { parts: List<Made> }
 data Report is Json { parts_answered: Int, parts_waiting: Int }
 
 fn main() {
@@ -14,10 +13,8 @@ fn main() {
 
   // Every other word changes, which makes the longest list of changes.
   id = dee.post_json<Made>("/boards/{board}/questions", wording("🌾 a ".repeat(250))).id
-  division = json.object().put("parts", List.filled(20, "🌾 b ".repeat(250))).finish()
-  for part in dee.post_json<Divided>("/questions/{id}/divide", division).parts {
-    _ = dee.post_json<Divided>("/questions/{part.id}/divide", division)
-  }
+  texts = List.filled(20, "🌾 b ".repeat(250))
+  for part in divide(dee, id, texts) { _ = divide(dee, part.id, texts) }
 
   answered = Report { parts_answered: 400, parts_waiting: 0 }
   if dee.post_json<Report>("/questions/{id}/answer-all", wording("🌾".repeat(8_000))) != answered {

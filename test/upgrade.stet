@@ -1,23 +1,18 @@
 // Opens data that was saved before a part could be for only some askers. In before_shares/, Ann
 // asked a question, then Bob asked one, and Cyd seconded his. Creek combined the two and sent them
 // up, and Rae divided that into two plain texts at Plains.
-import io
 import json { Json }
-import ./driver { Listed, Made, NamedPart, Part, divide_for, enter, start, stop }
+import ./driver { Made, NamedPart, Page, Part, divide, enter, start_with_data, stop }
 
 const saved = embed "before_shares/"
 
-data Parts is Json { items: List<Part> }
-data Report is Json { question: Made, parts: Parts }
-data Reports is Json { items: List<Report> }
+data Report is Json { question: Made, parts: Page<Part> }
 
 fn main() {
-  io.make_private_folders("data")
-  for (name, bytes) in saved { io.save_private("data/{name}", bytes) }
-  server = start()
+  server = start_with_data(saved)
 
   reports = ["ann", "bob"].map(name => {
-    enter("login", name).get_json<Reports>("/me/questions").items[0]
+    enter("login", name).get_json<Page<Report>>("/me/questions").items[0]
   })
 
   parts = reports[0].parts.items
@@ -27,12 +22,12 @@ fn main() {
 
   (rae, originals) = (enter("login", "rae"), reports.map(report => report.question))
   for part in parts {
-    if rae.get_json<Listed>("/questions/{part.id}/askers").items != originals {
+    if rae.get_json<Page<Made>>("/questions/{part.id}/askers").items != originals {
       panic("an old part has the wrong askers")
     }
 
     named = originals.map(original => NamedPart { text: "Part?", named: [original.id] })
-    if divide_for(rae, part.id, named).map(made => made.supporters) != [1, 2] {
+    if divide(rae, part.id, named).map(made => made.supporters) != [1, 2] {
       panic("an old part's own parts have the wrong supporters")
     }
   }

@@ -1,24 +1,18 @@
 // Opens data that was saved when an id in `for` only picked originals. In before_narrowing/, Ann's
 // question was divided into P and Q, which Bob and Cyd seconded. Dee combined the two, and divided
 // that into a part for each. The office had reset a password, before resets were listed.
-import io
 import json { Json }
-import ./driver { Made, NamedPart, Part, divide_for, enter, start, stop }
+import ./driver { NamedPart, Page, Part, divide, enter, start_with_data, stop }
 
 const saved = embed "before_narrowing/"
 
 data Linked is Json { became: List<Text> }
-data Parts is Json { items: List<Part> }
-data Report is Json { question: Linked, parts: Parts }
-data Reports is Json { items: List<Report> }
-data Resets is Json { items: List<json.RawJson> }
+data Report is Json { question: Linked, parts: Page<Part> }
 
 fn main() {
-  io.make_private_folders("data")
-  for (name, bytes) in saved { io.save_private("data/{name}", bytes) }
-  server = start()
+  server = start_with_data(saved)
 
-  report = enter("login", "ann").get_json<Reports>("/me/questions").items[0]
+  report = enter("login", "ann").get_json<Page<Report>>("/me/questions").items[0]
   (halves, parts, dee) = (report.question.became, report.parts.items, enter("login", "dee"))
   if parts.map(part => part.supporters) != [3, 3] { panic("an old part has lost a supporter") }
   for half in halves {
@@ -28,11 +22,11 @@ fn main() {
   }
 
   named = halves.map(half => NamedPart { text: "Part?", named: [half] })
-  if divide_for(dee, parts[0].id, named).map(made => made.supporters) != [2, 2] {
+  if divide(dee, parts[0].id, named).map(made => made.supporters) != [2, 2] {
     panic("an old part's own parts have the wrong supporters")
   }
 
-  if not enter("login", "office").get_json<Resets>("/resets").items.is_empty() {
+  if not enter("login", "office").get_json<Page<json.RawJson>>("/resets").items.is_empty() {
     panic("an old reset is listed")
   }
 

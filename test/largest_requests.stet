@@ -2,11 +2,11 @@
 import exec
 import json { Json }
 import web
-import ./driver { Joined, Listed, Made, ask_quota, enter, set_up_boards, start, stop, wording }
+import ./driver {
+  Joined, Made, Page, ask_quota, combine, divide, enter, set_up_boards, start, stop, wording,
+}
 
-data Divided is Json { parts: List<Made> }
 data Report is Json { status: Text, parts_answered: Int }
-data Reports is Json { items: List<Report>, next: Text? }
 
 // Has the office reset a member's password, which they then change. Both are as long as can be.
 fn recover(name: Str) -> web.Client {
@@ -22,7 +22,7 @@ fn recover(name: Str) -> web.Client {
 fn own_reports(grower: web.Client) -> List<Report> {
   var reports = List<Report>(), cursor = ""
   loop {
-    page = grower.get_json<Reports>("/me/questions?limit=100&from={cursor}")
+    page = grower.get_json<Page<Report>>("/me/questions?limit=100&from={cursor}")
     reports.extend(page.items)
     cursor = page.next else return reports
   }
@@ -36,10 +36,8 @@ fn main() {
   // Every other word changes, which makes the longest list of changes.
   (asked, reworded) = ("🌾 a ".repeat(250), "🌾 b ".repeat(250))
   ids = ask_quota(dee, board, asked) + ask_quota(don, board, asked)
-  combination = json.object().put("questions", ids).put("text", reworded).finish()
-  combined = dee.post_json<Made>("/questions/combine", combination).id
-  division = json.object().put("parts", List.filled(20, reworded)).finish()
-  for part in dee.post_json<Divided>("/questions/{combined}/divide", division).parts {
+  combined = combine(dee, ids, reworded)
+  for part in divide(dee, combined, List.filled(20, reworded)) {
     _ = dee.post_json<Made>("/questions/{part.id}/answer", wording("🌾".repeat(8_000)))
   }
 
@@ -52,11 +50,11 @@ fn main() {
 
   if own_reports(recover("dee")).size != 100 { panic("a reset lost a question") }
 
-  if don.get_json<Listed>("/questions/{ids[0]}/history").items.size != 21 {
+  if don.get_json<Page<Made>>("/questions/{ids[0]}/history").items.size != 21 {
     panic("a step is lost")
   }
 
-  if don.get_json<Listed>("/questions/{combined}/ancestry?limit=100").items.map(made => made.id)
+  if don.get_json<Page<Made>>("/questions/{combined}/ancestry?limit=100").items.map(made => made.id)
       != ids[..100] {
     panic("an ancestor is lost")
   }
