@@ -1,5 +1,6 @@
 import json
-import server/scenarios { Reply, anonymous, as_user, day, move_clock }
+import server/scenarios { Reply, anonymous, as_user, day, move_clock, start }
+import ../creek { with_creek }
 import ../scenes { Cooperative, ask, refusal, with_cooperative }
 
 with scenarios
@@ -30,6 +31,25 @@ test "a key lasts 24 hours, and a token 30 days, however much it's used" {
     expect ann.get("/me/seats").status() == 200
     move_clock(2m)
     expect ann.get("/me/seats").status() == 401
+  })
+}
+
+test "logging out ends just that token, and a restart doesn't bring it back" {
+  with_creek(creek => {
+    elsewhere = scenes.log_in("ann")
+    expect creek.ann.post("/logout", "").status() == 204
+
+    start([])
+    expect creek.ann.get("/me/seats").status() == 401
+    expect elsewhere.get("/me/seats").status() == 200
+  })
+}
+
+test "an account has up to 20 tokens" {
+  with_creek(creek => {
+    later = List.filled_by(20, _ => scenes.log_in("bob"))
+    expect creek.bob.get("/me/seats").status() == 401
+    for bob in later { expect bob.get("/me/seats").status() == 200 }
   })
 }
 

@@ -1,4 +1,5 @@
 import server/scenarios { kill, start }
+import ../creek { with_creek }
 import ../scenes { add_board, created, log_in, refusal, sign_up, with_server }
 
 with scenarios
@@ -39,5 +40,17 @@ test "the office sets the limit of any board that has one above it" {
     expect office.get("/boards").int_at("items.1.weekly_limit") == 7
     expect refusal(office.put("/boards/{nation}/limit", `{"weekly_limit":7}`))
       == "409 no_board_above"
+  })
+}
+
+test "a board's name has up to 100 characters, and may be another's too" {
+  with_creek(creek => {
+    coop = creek.coop
+    expect add_board(coop.office, "é".repeat(100), coop.plains).status() == 201
+    expect add_board(coop.office, "é".repeat(101), coop.plains).status() == 400
+
+    namesake = created(add_board(coop.office, "Creek", coop.plains))
+    expect namesake != coop.creek and coop.inbox(namesake).is_empty()
+    expect coop.inbox(coop.creek) == ["Drying?: 1"]
   })
 }

@@ -1,9 +1,10 @@
 import json
 import tasks
 import server/scenarios { day, kill, move_clock, start }
+import ../creek { with_creek }
 import ../scenes {
-  answer, ask, column, combine, created, divide, refusal, reword, second, send_up, with_cooperative,
-  add_board, wording, withdraw,
+  add_board, answer, ask, column, combine, created, divide, refusal, reword, second, send_up,
+  try_dividing, with_cooperative, withdraw, wording,
 }
 
 with scenarios
@@ -178,6 +179,41 @@ test "an answer has 1 to 8,000 characters" {
     expect answer(dee, id, " ").status() == 400
     expect answer(dee, id, "é".repeat(8_001)).status() == 400
     expect answer(dee, id, "é".repeat(8_000)).status() == 200
+  })
+}
+
+test "a request's body has up to 256 KiB" {
+  with_creek(creek => {
+    (path, body) = ("/questions/{creek.a}/answer", `{"text":"Yes."}`)
+    expect creek.dee.post(path, body.pad_end(262_145)).status() == 413
+    expect creek.status(creek.a) == "unanswered"
+    expect creek.dee.post(path, body.pad_end(262_144)).status() == 200
+  })
+}
+
+test "a step that would pass a delegate's quota makes nothing, and uses no send" {
+  set_time_limit(120s)
+  with_creek(creek => {
+    (coop, a, dee) = (creek.coop, creek.a, creek.dee)
+    (b, c) = (ask(creek.bob, coop.creek, "Rail cars?"), ask(creek.cyd, coop.creek, "Seed?"))
+    z = creek.bundle(b)
+
+    // With Z, these make 4,981 questions.
+    var from_c: List<Text> = [c]
+    for at in 0..249 {
+      from_c.append(divide(dee, from_c[at], List.filled(20, "Part?")))
+    }
+
+    inbox_size = creek.report(z).int_at("question.position.out_of")
+
+    expect refusal(try_dividing(dee, z, List.filled(20, [a]))) == "409 left_out"
+    expect refusal(try_dividing(dee, z, List.filled(20, none))) == "409 over_quota"
+    expect creek.parts(a) == [z]
+    expect creek.report(z).int_at("question.position.out_of") == inbox_size
+
+    parts = divide(dee, z, List.filled(19, "Part?"))
+    expect refusal(send_up(dee, parts[0])) == "409 over_quota"
+    expect dee.get("/boards/{coop.creek}/inbox").int_at("sent_this_week") == 0
   })
 }
 

@@ -1,8 +1,9 @@
 import tasks
 import server/scenarios { day, kill, move_clock, start, stored_rows }
+import ../creek { with_creek }
 import ../scenes {
-  Neighbors, ask, created, refusal, second, send_up, sign_up, with_cooperative, with_neighbors,
-  wording, withdraw,
+  Neighbors, answer, ask, column, created, refusal, reword, second, send_up, sign_up,
+  with_cooperative, with_neighbors, withdraw, wording,
 }
 
 with scenarios
@@ -18,6 +19,24 @@ test "neighbors see each other's questions, newest first" {
     expect asked.text_at("items.1.by.name") == "ann"
     expect bo.get("/boards/{coop.ridge}/questions").int_at("items.size") == 0
     expect refusal(sign_up("eve").get("/boards/{coop.creek}/questions")) == "403 no_seat"
+  })
+}
+
+test "a page has 25 items, unless it's given a limit from 1 to 100" {
+  with_creek(creek => {
+    bobs = List.filled_by(25, i => ask(creek.bob, creek.coop.creek, "Why {i}?")).reversed()
+    path = "/boards/{creek.coop.creek}/questions"
+    first = creek.bob.get(path)
+    rest = creek.bob.get("{path}?from={first.text_at("next")}")
+    expect column(first, "items", "id") == bobs
+    expect column(rest, "items", "id") == [creek.a] and not rest.contains("next")
+    expect column(creek.bob.get("{path}?limit=100"), "items", "id") == bobs + [creek.a]
+
+    for paged in [path, "/questions/{creek.a}"] {
+      for limit in ["0", "101", "x"] {
+        expect creek.bob.get("{paged}?limit={limit}").status() == 400
+      }
+    }
   })
 }
 
@@ -61,6 +80,23 @@ test "a neighbor's second counts once, and can be withdrawn" {
   })
 }
 
+test "once a question is answered, a second can be repeated or withdrawn, but not given" {
+  with_creek(creek => {
+    (a, bob) = (creek.a, creek.bob)
+    expect second(bob, a).status() == 200
+    r = created(reword(creek.dee, a, "Why is drying dear?"))
+    expect answer(creek.dee, r, "Propane is up.").status() == 200
+
+    expect second(bob, a).status() == 200 and creek.supporters([r]) == [2]
+    expect refusal(second(creek.cyd, a)) == "409 already_answered"
+
+    expect withdraw(bob, a).status() == 200 and creek.supporters([a, r]) == [1, 1]
+    expect creek.report(r).text_at("question.answer.text") == "Propane is up."
+    expect bob.get("/me/seconds").int_at("items.size") == 0
+    expect refusal(second(bob, a)) == "409 already_answered"
+  })
+}
+
 test "a grower who has lost their seat, or moved, can withdraw their second and do no more" {
   with_neighbors((coop, Neighbors { ann, bob, question }) => {
     cyd = coop.grower("cyd", coop.creek)
@@ -100,6 +136,23 @@ test "withdrawals that race the loss of a seat take away just one supporter" {
     // The later withdrawal has nothing to withdraw, so it needs the seat.
     expect statuses.sorted() == [200, 200, 204] or statuses.sorted() == [200, 204, 403]
     expect coop.inbox(coop.creek) == ["Why?: 1"]
+  })
+}
+
+test "a key outlasts a restart, and is for one request from one member" {
+  with_creek(creek => {
+    path = "/boards/{creek.coop.creek}/questions"
+    bob = creek.bob.with_header("idempotency-key", "k")
+    first = bob.post(path, wording("Rail?"))
+
+    start([])
+    repeat = bob.post(path, wording("Rail?"))
+    expect repeat.status() == 201 and repeat.body == first.body
+    expect refusal(bob.post(path, wording("Seed?"))) == "409 key_reused"
+    expect column(bob.get("/me/questions"), "items", "question.id") == [created(first)]
+
+    cyd = creek.cyd.with_header("idempotency-key", "k")
+    expect created(cyd.post(path, wording("Rail?"))) != created(first)
   })
 }
 
