@@ -6,6 +6,7 @@ import server/saved_state
 import ./asking
 import ./board { Board, Seat, Tier, Uplink }
 import ./carrying { carriers_of, originals_of }
+import ./dividing { Part, divide }
 import ./inbox { inbox_size, rank_in_inbox }
 import ./progress { Status, parts_of }
 

@@ -4,7 +4,7 @@ import tasks
 import server/scenarios { kill, move_clock, start }
 import ./creek { Creek, with_creek }
 import ./scenes {
-  answer, answer_all, ask, column, combine, created, divide, divide_for, refusal, second, send_up,
+  answer, answer_all, ask, column, combine, created, divide_for, refusal, second, send_up,
   try_dividing, withdraw,
 }
 
@@ -199,7 +199,7 @@ test "of several who would have no part, the refusal names the oldest" {
 
 // Divides `a` into two plain texts, of which Bob seconds the first, and Cyd the second.
 fn Creek.halve(self) -> (Text, Text) {
-  halves = divide(@dee, @a, ["Drying?", "Rail?"])
+  halves = scenes.divide(@dee, @a, ["Drying?", "Rail?"])
   expect second(@bob, halves[0]).status() == 200 and second(@cyd, halves[1]).status() == 200
   (halves[0], halves[1])
 }

@@ -3,7 +3,8 @@ import json { Json }
 import server/http { Created, Reply, Request, Response, SignedIn }
 import server/verbs { Verbs }
 import ../access
-import ../delegating { Named, Part, ToCombine }
+import ../delegating { ToCombine }
+import ../dividing { Named, Part, PerPart }
 import ../inbox { inbox_of }
 import ../question { NewAnswerText, NewQuestionText, sent_in_week }
 import ../state { database }
@@ -88,14 +89,12 @@ fn NewPart.of(self, divided: Str) -> Part {
   }
 }
 
-type NewParts = List<NewPart> where 2 <= it.size <= 20
-
-data Division is Json { parts: NewParts }
+data Division is Json { parts: PerPart<NewPart> }
 data Divided is Json { parts: List<QuestionView> }
 
 fn post_divide(caller: SignedIn<Text>, request: Request, id: Str, body: Division) -> Response {
   database.write(request, caller, (state, tx) => {
-    parts = delegating.divide(edit state, edit tx, id, body.parts.map(part => part.of(id)))
+    parts = dividing.divide(edit state, edit tx, id, body.parts.map(part => part.of(id)))
     Created(Divided { parts: parts.map(part => QuestionView(state, part)) }).respond()
   })
 }
