@@ -28,7 +28,11 @@ pub type Named = List<QuestionId> where not it.is_empty(), "can't be empty"
 pub data Part { text: NewQuestionText, named: Named }
 
 pub fn divide(edit state: State, edit tx: Tx, id: Str, parts: PerPart<Part>) -> List<QuestionId> {
-  whole = derive(state, [id], :divided, sign_for(state, tx, id), parts[0].text)
+  signature = sign_for(state, tx, id)
+
+  // `whole` is never stored. It's what a part for everyone would be, and each part starts as a copy
+  // with its own words. Deriving it counts all of the supporters, which is too slow to do for each.
+  whole = derive(state, [id], :divided, signature, stored(state.questions, id).text)
   shares = share_out(state.questions, state.shares, id, parts.map(part => part.named))
   drafts = draft_parts(state.questions, state.supports, whole, parts, shares)
   var ids = List<QuestionId>()
