@@ -65,22 +65,10 @@ pub fn Report.new(state: State, id: Str, wanted: Wanted) -> Report {
     status: parts.status(),
     parts_answered: parts.answered.size,
     parts_waiting: parts.waiting.size,
-    parts: paging.of_ids(
-      parts.answered + parts.waiting,
-      wanted,
-      part => Compared(state, part, id),
-      is_former_cursor: could_have_ended_page(state, id, wanted.from),
-    ),
+    parts: paging.of_parts(state, id, parts.answered + parts.waiting, wanted, part => {
+      Compared(state, part, id)
+    }),
   }
-}
-
-// Whether `former` was one of this question's parts, and had a newer one after it, until a delegate
-// replaced it.
-fn could_have_ended_page(state: State, id: Str, former: Str) -> Bool {
-  replaced = state.questions.get(former) else return false
-  successor = replaced.successors().min() else return false
-  line = carriers_of(state.questions, state.shares, [id])
-  line.has(former) and line.any(other => former < other < successor)
 }
 
 fn show(caller: SignedIn<Text>, request: Request, id: Str, wanted: Wanted) -> Report {
