@@ -4,7 +4,7 @@
 part proofs/carried, proofs/walks
 
 import server/store
-import ./lineage { Steps, is_end, is_linked, links, links_go_both_ways, only_grows }
+import ./lineage { is_end, is_linked, links, links_go_both_ways, only_grows }
 import ./question { QuestionId, Questions, asked_at }
 
 // The earlier questions that a part carries. It's settled when the part is made.
@@ -19,6 +19,8 @@ pub spec fn admits(shares: Shares, id: Str, earlier: Str) -> Bool {
   share = shares.row(id) else return true
   share.carried.has(earlier)
 }
+
+spec data Steps { count: Int }
 
 pub spec fn carries(questions: Questions, shares: Shares, later: Str, earlier: Str) -> Bool {
   opaque

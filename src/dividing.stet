@@ -7,7 +7,7 @@ import ./carrying {
   Share, Shares, carried_by, carriers_of, carries, is_for, is_sound, originals_of,
 }
 import ./delegating { add, derive, retire, sign_for }
-import ./lineage { reach }
+import ./lineage { reach_back }
 import ./question { NewQuestionText, Question, QuestionId, Questions, asked_at, stored }
 import ./state { State }
 import ./support { Supports, backing_of, count_backing, direct_backers }
@@ -221,7 +221,7 @@ fn on_ways(
   divided: Str,
   originals: [Set<QuestionId>],
 ) -> List<Set<QuestionId>> {
-  ids = Set.of(reach(questions, [divided], :to_sources).keys().sorted())
+  ids = Set.of(reach_back(questions, [divided]).keys().sorted())
   var stops = ids.map(id => Stop {
     id,
     share: shares.get(id),

@@ -5,7 +5,7 @@ import server/http { Request, SignedIn }
 import server/verbs { Verbs }
 import ../access
 import ../carrying { carriers_of, originals_of }
-import ../lineage { reach }
+import ../lineage { reach_back }
 import ../progress { Status, is_fully_answered, parts_of }
 import ../question { QuestionId, stored }
 import ../state { State, database }
@@ -109,7 +109,7 @@ fn list_ancestry(
 ) -> Page<QuestionView> {
   database.read(request, state => {
     access.permit_reading_question(state, caller, id)
-    ancestors = reach(state.questions, stored(state.questions, id).sources, :to_sources)
+    ancestors = reach_back(state.questions, stored(state.questions, id).sources)
     paging.of_ids(ancestors.keys(), wanted, ancestor => QuestionView(state, ancestor))
   })
 }
