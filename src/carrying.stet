@@ -5,7 +5,7 @@ part proofs/carried, proofs/walks
 
 import server/store
 import ./lineage { is_end, is_linked, links, links_go_both_ways, only_grows }
-import ./question { QuestionId, Questions, asked_at }
+import ./question { QuestionId, Questions, time_asked }
 
 // The earlier questions that a part carries. It's settled when the part is made.
 pub data Share { carried: Set<QuestionId> }
@@ -169,5 +169,5 @@ pub fn originals_of(questions: Questions, shares: Shares, id: Str) -> Set<Questi
     every key: Text { result.has(key) == is_for(questions, shares, id, key) }
   }
 
-  carried_by(questions, shares, [id]).filter(earlier => asked_at(questions, earlier) is not none)
+  carried_by(questions, shares, [id]).filter(earlier => time_asked(questions, earlier) is not none)
 }

@@ -8,7 +8,7 @@ import ./carrying {
 }
 import ./delegating { add, derive, retire, sign_for }
 import ./lineage { reach_back }
-import ./question { NewQuestionText, Question, QuestionId, Questions, asked_at, stored }
+import ./question { NewQuestionText, Question, QuestionId, Questions, time_asked, stored }
 import ./state { State }
 import ./support { Supports, backing_of, count_backing, direct_backers }
 
@@ -349,6 +349,6 @@ spec fn is_oldest_wait(questions: Questions, share: Share, since: Moment) -> Boo
 fn oldest_wait(questions: Questions, share: Share) -> Moment {
   claim is_oldest_wait(questions, share, result)
 
-  waits = share.carried.keys().filter_map(id => asked_at(questions, id))
+  waits = share.carried.keys().filter_map(id => time_asked(questions, id))
   waits.min() else panic("every part is for an original")
 }

@@ -35,7 +35,7 @@ pub data Question {
   step: Step,
   sources: List<QuestionId> = [],
   signature: Signature,
-  first_asked: Moment,  // When the oldest question in its ancestry was asked.
+  first_asked: Moment,  // When the oldest original that it's for was asked, which starts its wait.
   supporters: Size,  // How many distinct growers are behind it, which support.stet keeps current.
   fate: Fate = :waiting,
 }
@@ -84,7 +84,7 @@ pub fn stored(questions: Questions, id: Str) -> Question {
 }
 
 // When a member asked this question, or none if it isn't an original.
-pub fn asked_at(questions: Questions, id: Str) -> Moment? {
+pub fn time_asked(questions: Questions, id: Str) -> Moment? {
   claim result
     == if questions.row(id) is some(row) and row.step is :asked {
       some(row.first_asked)

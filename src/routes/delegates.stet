@@ -16,14 +16,10 @@ pub fn add_routes(edit router: http.Router<Text>) {
   router.read("GET /boards/:id/inbox", list_inbox)
   router.write("POST /questions/:id/answer", post_answer)
 
-  // A question may have thousands of parts.
+  // These need more time. The first may answer thousands of parts, and the others count all of a
+  // question's supporters, which at the national board may be most of the cooperative.
   router.with(http.Options { cpu: 1s }, group => {
     group.write("POST /questions/:id/answer-all", post_answer_all)
-  })
-
-  // These count the supporters in a question's whole ancestry, which at the national board may be
-  // most of the cooperative's.
-  router.with(http.Options { cpu: 1s }, group => {
     group.write("POST /questions/:id/reword", post_reword)
     group.write("POST /questions/combine", post_combine)
     group.write("POST /questions/:id/send", post_send)

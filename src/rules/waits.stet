@@ -30,9 +30,9 @@ fn has_longest_wait(state: State, question: Question) -> Bool {
 }
 
 fn has_oldest_wait(state: State, part: Question, share: Share) -> Bool {
-  share.carried.any(id => asked_at(state.questions, id) == part.first_asked)
+  share.carried.any(id => time_asked(state.questions, id) == part.first_asked)
     and share.carried.all(id => {
-      at = asked_at(state.questions, id) else return true
+      at = time_asked(state.questions, id) else return true
       part.first_asked <= at
     })
 }
