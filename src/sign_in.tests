@@ -1,8 +1,8 @@
 // Compares who can sign in, and as what, with a plain model of the accounts.
 import server/scenarios { StoredRow, TestClient, as_user, stored_rows }
 import ./scenes {
-  Cooperative, ask, change_password, column, first_password, reset_password, restart_with_office,
-  try_login, with_neighbors,
+  Cooperative, ask, change_password, column, combine, created, divide_for, first_password,
+  reset_password, restart_with_office, try_login, with_neighbors,
 }
 
 with scenarios
@@ -146,16 +146,18 @@ fn Model.try_listing_resets(self) {
 
 // Counts and positions are worked out from these rows alone.
 fn business() -> List<StoredRow> {
-  ["boards", "seats", "questions", "supports"].flat_map(name => stored_rows(name))
+  ["boards", "seats", "questions", "shares", "supports"].flat_map(name => stored_rows(name))
 }
 
 test "only the latest password, tokens and office work" (steps: Steps) {
   set_time_limit(5m)
   with_neighbors((coop, neighbors) => {
     expect coop.seat("office", coop.creek, "delegate").status() == 200
-    _ = ask(coop.office, coop.creek, "Any questions?")
+    (anns, own) = (neighbors.question, ask(coop.office, coop.creek, "Any questions?"))
+    bundle = created(combine(coop.office, [anns, own], "Both?"))
+    _ = divide_for(coop.office, bundle, [[anns], [own]])
     before = business()
-    expect before.size == 4 + 3 + 2 + 3
+    expect before.size == 4 + 3 + 5 + 2 + 3
 
     var model = Model { accounts: Map(), tokens: [] }
     for (owner, client) in [
