@@ -1,43 +1,25 @@
 # Questions Up, Answers Down
 
-An HTTP service that carries growers' questions up through a cooperative's local, regional and
-national boards, and returns each part of the answer to those who asked.
+This HTTP service carries growers' questions up through a cooperative's local, regional and national
+boards, and returns each part of the answer to those who asked.
 
 Growers ask and second questions at their local board. Delegates reword, combine, divide, send
-upward or answer what's in their inbox. No question is ever edited: each step makes **new questions,
-with new ids,** that point back to the old. So an asker keeps their own id, and can always see what
-their question has become, how its words changed, and where each unanswered part is waiting.
+upward or answer what's in their inbox. The cooperative's office sets up the boards and seats their
+members. No question is ever edited: each step makes new questions that point back to the old. So an
+asker keeps their own id, and can always see what has become of their question.
 
-## Running it
+## Take a question up and back
+
+Build the service, and start it with a name and a password for the office:
 
     stet build
     OFFICE_NAME=office OFFICE_PASSWORD='wheat and barley' tmp/main
 
-Those two settings make the account of the cooperative's office, the first time that name is given.
-A new `OFFICE_PASSWORD` alone is ignored, so change it by `POST /me/password`.
-
-To replace an office whose password is lost or has got out, start with a new name and password. That
-shuts every earlier office for good: its tokens get 401, and logging in to it gets 403. Its boards,
-seats and limits stay, as does all that it wrote. If the name is taken or was used before, or the
-password is refused, the service starts with the office that it had, so check that you can log in as
-the new one. Then look over the seats and limits, and reset each password that the old office set,
-since those still work, as do their tokens. `GET /resets` lists whose they are. Do that even if the
-password has changed since, because whoever held it could have changed it. **Resets that were made
-before the release that added that list aren't known,** and aren't on it.
-
-`HOST` and `PORT` default to 127.0.0.1:8080, and `DATA`, the folder that it saves to, to `data`. On
-a network, put it behind a TLS proxy, set `STET_BEHIND_PROXY=https`, and list the names that it
-answers to in `HOSTS`.
-
-To limit its memory, set `STET_MEMORY`, as in `STET_MEMORY=2G`. Otherwise it may use all that its
-container or machine has, and many large requests at once can take gigabytes, even from an account
-with no seat. All of the data is kept in memory, so allow at least twice what that takes. Once three
-quarters of the limit is in use, a member's write that adds data gets 507, and reads go on. Give it
-512M or more, since with 128M a nearly full store had no room to reset a password.
-
-This takes one question up a tier and back:
+Run the rest in a second terminal, with bash, curl and Python 3. First the office makes three
+boards, and seats Ann as a grower at Creek, Dee as Creek's delegate and Rae as Plains' delegate:
 
 ```sh
+# call TOKEN METHOD PATH [BODY] sends a request, and pick FIELD prints one field of its reply.
 call() { curl -s -X "$2" "127.0.0.1:8080$3" ${1:+-H "Authorization: Bearer $1"} ${4:+--json "$4"}; }
 pick() { python3 -c "import json, sys; print(json.load(sys.stdin)['$1'])"; }
 
@@ -54,19 +36,67 @@ member() {
 ann=$(member ann "$creek" grower)
 dee=$(member dee "$creek" delegate)
 rae=$(member rae "$plains" delegate)
+```
 
+Ann asks a question, Dee rewords it and sends it up, and Rae answers it. Then Ann looks it up:
+
+```sh
 asked=$(call "$ann" POST "/boards/$creek/questions" '{"text":"Why is drying a swindle?"}' | pick id)
 polite=$(call "$dee" POST "/questions/$asked/reword" '{"text":"Why is drying dear?"}' | pick id)
 sent=$(call "$dee" POST "/questions/$polite/send" | pick id)
 call "$rae" POST "/questions/$sent/answer" '{"text":"Propane is up a third."}' > /dev/null
-call "$ann" GET "/questions/$asked"
+call "$ann" GET "/questions/$asked" | python3 -m json.tool
 ```
 
-## Whose a part is
+The reply is her question's **report**. Look for these in it:
+- `question.text` is still her own "Why is drying a swindle?", and `status` is `answered`.
+- `parts.items` has one **part**, which is what her question has become: "Why is drying dear?"
+- That part's `changes` show that "a swindle" was `removed` and "dear" was `added`.
+- Its `answer` is "Propane is up a third.", and is signed by `rae`.
 
-A question that a member asked is an **original**, and is **for** itself. A reworded, sent or
-combined question is for all the originals that its sources are for. A division can say whose each
-part is. Here a bundle goes up as one question, and the board above takes it apart again:
+## For growers
+
+You ask and second at a local board where you have a seat. A report's `status` is `unanswered`,
+`partly_answered` or `answered`, and `parts_answered` and `parts_waiting` count its parts. A part
+that's waiting has a `position` in place of an `answer`, such as `rank` 3 `out_of` 40 at Plains.
+
+| Route | What it does |
+|-|-|
+| `POST /boards/:id/questions` | Asks `{text}` |
+| `PUT /questions/:id/second` | Seconds a question |
+| `DELETE /questions/:id/second` | Withdraws your second, even if you no longer have a seat |
+| `GET /me/questions` | Gives a report on each question that you asked |
+| `GET /me/seconds` | Gives a report on each that you seconded |
+| `GET /boards/:id/questions` | Lists what a board's growers have asked, newest first |
+| `GET /boards/:id/seats` | Lists who sits on a board |
+| `GET /questions/:id` | Gives a question's report |
+| `GET /questions/:id/history` | Lists its later steps, with the words that each changed |
+| `GET /questions/:id/ancestry` | Lists every question that it came from |
+| `GET /questions/:id/askers` | Lists the growers' own questions that it's for, oldest first |
+
+The office, and anyone with a seat on any board, can read every question. If you lose your seat, you
+can still follow those that you asked.
+
+## For delegates
+
+An inbox is ranked by score, which is a question's supporters plus the days that it has waited. Only
+the board's own delegates act on it.
+
+| Route | What it does |
+|-|-|
+| `GET /boards/:id/inbox` | Lists what's waiting, with the highest score first |
+| `POST /questions/:id/reword` | Gives a question the new `{text}` |
+| `POST /questions/combine` | Combines `{questions: [id, …], text}` |
+| `POST /questions/:id/divide` | Divides it into `{parts: […]}`, each a text or `{text, for: [id, …]}` |
+| `POST /questions/:id/send` | Sends it to the board above, within the week's limit |
+| `POST /questions/:id/answer` | Answers a waiting question with `{text}` |
+| `POST /questions/:id/answer-all` | Answers its waiting parts with `{text}`, and gives its report |
+
+### Saying whom a part is for
+
+A question that a member asked is an **original**. A later question is **for** all the originals
+that its sources are for, unless it's a part whose `for` names only some. Here two questions go up
+as one, and the board above takes them apart again:
 
 ```sh
 bob=$(member bob "$creek" grower)
@@ -77,133 +107,113 @@ bundle=$(call "$dee" POST /questions/combine \
 sent=$(call "$dee" POST "/questions/$bundle/send" | pick id)
 call "$rae" POST "/questions/$sent/divide" '{"parts":[
   {"text":"Who dries barley?","for":["'$drying'"]},
-  {"text":"When do the rail cars come?","for":["'$rail'"]}]}'
+  {"text":"When do the rail cars come?","for":["'$rail'"]}]}' | python3 -m json.tool
 ```
 
-Each part has one supporter, and Ann's report has only the first.
+Each part has one supporter, and Ann's report has only the first. A part that's a plain text would
+be for both of them.
 
-A question **carries** itself and all that its sources carry, except that a part with a `for` may
-keep only some of that. Its supporters are those who asked or seconded anything that it carries, and
-its wait runs from the oldest original that it's for. A question's report and history have only the
-questions that carry it, while `sources`, `became` and the ancestry show every link.
+A question **carries** itself and all that its sources carry, but a part with a `for` may carry only
+a **share** of that, as NOTES.md explains. A question's supporters are those who asked or seconded
+anything that it carries, and its wait runs from the oldest original that it's for. `for` can name
+anything that the divided question carries, so one regional question can stand for hundreds.
 
-- A plain text is for everyone that the divided question is for.
-- `for` names questions that the divided one carries. Each id stands for the originals that both it
-  and the divided question are for, so one regional question can stand for hundreds. Ids may repeat
-  or overlap.
-- Of what the divided question carries, such a part keeps a question if both of these hold:
-  - Steps lead from that to the part which are all for one same original, including both ends.
-  - It carries, or is carried by, an id that the part names. So if two halves of one question are
-    combined, a part for one half doesn't carry the other, and a part for their original has both.
-- An empty or missing `for` gets 400, and an unknown id 404. One that the divided question doesn't
-  carry gets 409 `not_behind`. If anything that it carries would have no part, the division gets 409
-  `left_out`, with the oldest such id in its message.
-- A part that an earlier release saved goes on carrying all that it did.
+The service can't judge whether a part's words suit those whom it names. So a delegate can name too
+many, and give a part support and a wait that it hasn't earned. Its `/askers` shows whom it's for.
 
-**The service can't judge whether a part's words suit those whom it names,** so a delegate can still
-name too many, and give a part support and a wait that it hasn't earned. Its `/askers` shows whom.
+### Answering in one go
 
-## Answering in one go
+`/answer-all` takes any question of your board, even one that has since been replaced, and gives one
+answer to each of its parts that's still waiting. A part that's also for other askers is answered
+for them too. So if two questions were combined and then divided into plain texts, answering all of
+one settles the other as well.
 
-`/answer` takes only a question that's waiting. `/answer-all` takes any id that a grower quotes,
-even if it has since been reworded, combined or divided, and gives one answer to each part in its
-report that's still waiting:
+A part that has been sent up is left for the board that holds it, unless you're a delegate there
+too. That board's own delegates have to use the id of the question that was sent.
 
-```sh
-seed=$(call "$ann" POST "/boards/$creek/questions" '{"text":"Is there seed?"}' | pick id)
-call "$dee" POST "/questions/$seed/divide" '{"parts":["Wheat seed?","Oat seed?"]}' > /dev/null
-call "$dee" POST "/questions/$seed/answer-all" '{"text":"From March."}' | pick status
-```
+## For the office
 
-Parts that have an answer keep it, and if none is waiting, the request gets 409 `already_answered`.
-A part that's also for other askers is answered for them too. It uses no send and no quota.
+| Route | What it does |
+|-|-|
+| `POST /boards` | Makes the national board from `{name}`, and others from `{name, parent, weekly_limit}` |
+| `PUT /boards/:id/limit` | Sets `{weekly_limit}`, how many questions it may send up in a calendar week |
+| `PUT /boards/:id/seats/:name` | Seats a member, whose `{role}` is `grower` or `delegate` |
+| `DELETE /boards/:id/seats/:name` | Takes the seat away |
+| `PUT /members/:name/password` | Resets a member's `{password}`, but never an office's |
+| `GET /resets` | Lists every reset, newest first, as `{name, by, at}` |
 
-**A part that has been sent up is left for the board that holds it,** unless you're a delegate there
-too, so the report may come back `partly_answered`. If only such parts are waiting, you get 403.
+Anyone can make an account, but it can't take part until you seat it. Check who is behind a name
+first, since two accounts of one person would count as two supporters. If a member forgets their
+password, reset it, and they get their own account back. A reset also lets you sign in as that
+member, so they should then change the password.
 
-## Routes
+## Accounts and requests
 
-| Route | Who | What |
-|-|-|-|
-| `POST /join`, `POST /login` | anyone | `{name, password}` gets a bearer `token` |
-| `GET /healthz` | anyone | Whether it's up |
-| `POST /logout` | signed in | Ends the session |
-| `POST /me/password` | signed in | `{old_password, new_password}` gets a new `token`, and ends all of your earlier ones |
-| `GET /boards`, `GET /me/seats` | signed in | The boards, and your seats on them |
-| `POST /boards` | office | `{name}` for the national board, then `{name, parent, weekly_limit}` |
-| `PUT /boards/:id/limit` | office | `{weekly_limit}` |
-| `PUT`, `DELETE /boards/:id/seats/:name` | office | `{role}` is `grower` or `delegate` |
-| `PUT /members/:name/password` | office | `{password}` resets it and ends their tokens, for any account but an office's |
-| `GET /resets` | office | Every reset, newest first, as `{name, by, at}`: the member, the office and the time |
-| `POST /boards/:id/questions` | its growers | `{text}` asks a question |
-| `PUT /questions/:id/second` | its board's growers | Gives a second |
-| `DELETE /questions/:id/second` | its board's growers, or whoever gave it | Withdraws a second, even with no seat |
-| `POST /questions/:id/reword` | its board's delegates | `{text}` |
-| `POST /questions/combine` | their board's delegates | `{questions: [id, …], text}` |
-| `POST /questions/:id/divide` | its board's delegates | `{parts: […]}`, each a text or `{text, for: [id, …]}` |
-| `POST /questions/:id/send` | its board's delegates | Sends it to the board above |
-| `POST /questions/:id/answer` | its board's delegates | `{text}` |
-| `POST /questions/:id/answer-all` | its board's delegates | `{text}` answers its waiting parts, and gets its report |
-| `GET /boards/:id/seats` | members | Who sits on it |
-| `GET /boards/:id/questions` | members | What its growers have asked, newest first |
-| `GET /boards/:id/inbox` | members | What's waiting, ranked by supporters plus days waited |
-| `GET /questions/:id` | members, its asker | Its report |
-| `GET /questions/:id/history` | members, its asker | Each later step that carries it, with the words that it changed |
-| `GET /questions/:id/ancestry` | members, its asker | Every question that it came from |
-| `GET /questions/:id/askers` | members, its asker | The originals that it's for, oldest first |
-| `GET /me/questions` | signed in | A report on each question that you asked |
-| `GET /me/seconds` | members | A report on each that you seconded |
+| Route | What it does |
+|-|-|
+| `POST /join`, `POST /login` | Gives anyone a bearer `token` for `{name, password}` |
+| `POST /logout` | Ends the token that it's sent with |
+| `POST /me/password` | Gives a new `token` for `{old_password, new_password}`, and ends your others |
+| `GET /boards`, `GET /me/seats` | Lists the boards, or your seats on them, even if you have no seat |
 
-"Members" are the office and anyone with a seat. A **report** has the `question`, its `status`
-(`unanswered`, `partly_answered` or `answered`), `parts_answered`, `parts_waiting` and a list of
-its `parts`. Each part has the `changes` from the question's words to its own, and either an
-`answer` or a `position`, such as `rank` 3 `out_of` 40 at the board Plains.
+A token lasts 30 days from its login, however much it's used. To make a write safe to retry for 24
+hours, send an `Idempotency-Key` header.
 
-A list is `{items, next}`. It takes `?limit=`, from 1 to 100, and goes on at `?from=NEXT` for as
-long as it has a `next`. A `from` that the list couldn't have given gets the first page. A refusal
-is `{error, message}`. NOTES.md has the other rules and limits.
+A list is `{items, next}`, and goes on at `?from=NEXT` for as long as it has a `next`. A refusal is
+`{error, message}`. NOTES.md has the other rules and limits.
 
-**A token lasts 30 days** from its login, however much it's used, and then gets 401. An account has
-up to 20 at once, and another login ends the one that was used least recently.
+## Running the service
 
-Send an `Idempotency-Key` header to make a write safe to retry. **A key lasts 24 hours,** and a
-repeat after that is a new request, which may ask a question twice. Giving or withdrawing a second
-is safe to repeat anyway, so those ignore the header, and are carried out each time.
+`HOST` and `PORT` default to 127.0.0.1:8080, and `DATA`, the folder that it saves to, to `data`. On
+a network, put it behind a TLS proxy, set `STET_BEHIND_PROXY=https`, and list the names that it
+answers to in `HOSTS`. `GET /healthz` tells anyone whether it's up. Back up the data before you
+upgrade, since an earlier release may refuse what a later one has saved.
 
-If a member forgets their password, the office resets it, and they get their own account back with
-its seats, questions and seconds. **A reset lets the office sign in as that member,** so the member
-should then change the password. The service can't tell that two accounts are one person, so any
-that were already made stay apart, and each counts as a supporter.
+### Choosing a machine
 
-## What's proved, and what's tested
+All of the data is kept in memory. Measured by hand with 5,000 growers, 25,000 questions and 150,000
+seconds, the service peaked at 120 MB and restarted in half a second. Dividing a national question
+with 5,000 originals into 20 parts took 0.1 s.
+
+Set `STET_MEMORY`, as in `STET_MEMORY=2G`, to at least twice what the data takes. Without that
+limit, many large requests at once can take gigabytes, even from an account with no seat, which the
+office can't stop. Once three quarters of the limit is in use, a member's write that adds data gets
+507, and reads go on. Give it 512M or more, since with 128M a nearly full store had no room to reset
+a password.
+
+### Replacing the office
+
+`OFFICE_NAME` and `OFFICE_PASSWORD` make the office's account the first time that name is given. A
+new `OFFICE_PASSWORD` alone is ignored, so change it by `POST /me/password`. If the password is lost
+or has got out, replace the office:
+
+1. Start the service with a new name and password. That shuts every earlier office for good, but
+   undoes nothing that it did.
+2. Check that you can log in as the new office. If the name is taken or was used before, or the
+   password is refused, the service starts with the office that it had.
+3. Look over the seats and limits.
+4. Reset each password that the old office set, since those still work, as do their tokens. Do that
+   even if the password has changed since, because whoever held it could have changed it.
+   `GET /resets` lists whose they are, apart from resets made before the release that added it.
+
+## What is proved
 
 Every proof trusts the library's store and sign-in, and says nothing of a request that panics, which
-saves nothing. It's only tested that a fair request is accepted, and that it saves the words or the
-second that were sent.
+saves nothing. The proofs about counts, waits, reports and `/answer-all` also trust the shares that
+were saved. The next section says what the proofs leave out.
 
-A part that carries less than its source is saved with a **list** of the earlier questions that it
-carries. The proofs about counts, waits, reports and `/answer-all` trust those lists. The function
-that makes them is proved to accept only ids that the divided question carries, to pick just the
-originals that a part's ids stand for, and to list nothing that neither carries nor is carried by
-one of those ids. Two things are only tested: that each part is saved with the right list for its
-`for`, and that of the later steps in line with its ids, it lists just those on its originals' ways.
-For a question that isn't an original, those steps decide which parts are in its report, get its
-seconds and are reached by `/answer-all`.
-
-Proved of every route, and also checked at each change:
-- No question's words, signature or sources are changed, no answer is changed, and neither is
-  removed.
+**Every route** is proved to keep these rules, which are also checked at each change:
+- A question's words, signature and sources never change, nor does an answer. Neither is removed.
+- Every question starts out waiting, and only its board's delegates answer or replace it.
 - A question that leaves an inbox unanswered gives way to one or more that wait and point back to
   it. A new question's sources were all waiting, and now point on to it.
-- An original's wait starts when it's asked. A part with a list has the wait of the oldest original
-  on it, and any other question has the longest of its sources' waits.
-- A part gets its list only when it's made, and no list is changed or removed.
+- A part gets its share only when it's made, and no share is changed or removed.
+- An original's wait starts when it's asked. A part with a share has the wait of the oldest original
+  in it, and any other question has the longest of its sources' waits.
 - A question changes board only by being sent to the one above, in the same words, and within the
   limit for that week, which runs from Monday at 00:00 UTC.
-- Every question starts out waiting, and only its board's delegates answer or replace it.
-- Questions and answers carry their true author's id, the name on their seat, and the time.
-- No blank question, answer or board name is written. Which characters count as blank is only
-  tested.
+- Questions and answers are signed with their author's id, the name on their seat, and the time.
+- No blank question, answer or board name is written.
 - Only a local board's members ask and second there. Nobody gives or withdraws another's support,
   and nobody can stop being a question's asker, or become one later.
 - Only the office changes boards and seats. A board is one tier below its parent, and only its limit
@@ -211,58 +221,56 @@ Proved of every route, and also checked at each change:
 - Only the office adds to the list of resets, with the true time, and no entry is changed or
   removed.
 
-Proved of all the data, from an empty store and after any number of changes. Nothing reads the saved
-rows to confirm these, even those that an earlier release saved:
-- A question's supporters are exactly the growers who asked or seconded anything that it carries.
-  Each counts once, however seconds come and go.
+**All of the data** is proved to keep these, from an empty store and after any number of changes.
+Nothing reads the saved rows to confirm them, even rows that an earlier release saved.
+- A question's supporters are exactly the growers who asked or seconded anything that it carries,
+  and each counts once.
 - Every link of ancestry goes both ways, and every question has a part that carries it and is
   waiting or answered. No part carries an earlier question that its source didn't.
 - Every question that a member asked is among those that `GET /me/questions` pages through.
 
-Each change also gets three quick checks, which are tested and not proved. A count may move only as
-the caller's own support does, a new question's count has to be possible given its sources' counts,
-and a division's parts together have to carry just what the whole did.
+**The functions behind four requests** have proofs of their own:
+- The one that chooses a division's shares accepts only ids that the divided question carries. It
+  picks just the originals that a part's ids stand for, and everything in a share carries, or is
+  carried by, one of those ids.
+- `/answer-all` succeeds only for a delegate of the question's own board. It then gives their words
+  to every part that was waiting at a board where they're a delegate. It makes no question, and
+  changes none that has an answer or that doesn't carry this one.
+- A withdrawal never refuses someone who gave that second, whatever seats they have, and it removes
+  the second. The limits on a change's size in NOTES.md still apply.
+- A reset saves a new entry in the member's name.
 
-Proved of the function behind `/answer-all`:
-- It succeeds only for a delegate of the question's own board. Then every part of the question that
-  was waiting at a board where they're a delegate has an answer in the words that it was given.
-- It makes no question, and changes none that has an answer or that doesn't carry this one.
-
-Proved of the function behind a withdrawal: it never refuses someone who gave that second, whatever
-seats they have, and it removes the second. The limits on a change's size in NOTES.md still apply.
-
-Proved of what's shown:
-- A report says `answered` just when all of the question's parts have an answer. That it lists and
-  counts all of those parts and no others, and which other status it gives, are only tested.
-- An inbox has just the questions that wait at its board, with the highest score (supporters plus
-  days waited) first. None is behind one that has fewer supporters and has waited less. That each
-  appears once, and the order of ties, are only tested.
+**The functions that show a question** are proved to do this:
+- A report says `answered` just when all of the question's parts have an answer.
 - A question shows its saved number of supporters, its answer's words if it has one, and a position
-  just while it waits. That it shows its own saved words, signatures and sources is only tested.
+  just while it waits.
+- An inbox has just the questions that wait at its board, with the highest score first. None is
+  behind one that has fewer supporters and has waited less.
 - A position's `rank` is the number in its inbox with a higher score, plus its place by id among
-  those that tie, and `out_of` is the number waiting there. This relies on the store's counting,
-  which is only tested.
+  those that tie, and `out_of` is the number waiting there. Both rely on the store's counting.
 
-The rest is only tested: that each route sends the right report, inbox or question, what `/history`,
-`/ancestry` and `/askers` show, paging and JSON, who may read, which refusal a request gets, the
-quotas, the word changes, simultaneous requests, and crashes and disk faults. Counts, statuses,
-answers, ranks and limits are also compared with a plain model over long random runs.
+## What is only tested
 
-The one function that resets a password is proved to save a new entry in the member's name. The
-entry's `by`, what `GET /resets` shows, and all else about passwords and the replacing of the office
-are only tested, including under races and crashes, and against a model of who can sign in. The
-compiler does check which modules may set a password or shut an account, and that none reopens one
-or changes a role.
+- **Requests.** Only tests show that a fair request is accepted, and that it saves the words or the
+  second that were sent. The same goes for who may read, which refusal a request gets, the quotas,
+  which characters count as blank, simultaneous requests, and crashes and disk faults.
+- **Shares.** Only tests show that each part is saved with the right share for its `for`, and that
+  of the later steps that its ids allow, a share has just those on its originals' ways. For a
+  question that isn't an original, those steps decide which parts are in its report, get its seconds
+  and are reached by `/answer-all`.
+- **Reports.** Only tests show that a report lists and counts all of its question's parts and no
+  others, and which status it gives short of `answered`.
+- **Inboxes.** Only tests show that each question appears once, the order of ties, and that the
+  store counts correctly.
+- **Replies.** Only tests show that each route sends the right report, inbox or question, and that a
+  question shows its own saved words, signatures and sources. The same goes for `/history`,
+  `/ancestry`, `/askers`, the word changes, paging and JSON.
+- **Passwords.** A reset's `by`, what `GET /resets` shows, and all else about passwords and
+  replacing the office are only tested, including under races and crashes. The compiler does check
+  which modules may set a password or shut an account, and that none reopens one or changes a role.
+- **Three quick checks** run at each change, and are tested but not proved. A count may move only as
+  the caller's own support does, a new question's count has to be possible given its sources'
+  counts, and a division's parts together have to carry just what the whole did.
 
-Measured by hand with 5,000 growers, 25,000 questions and 150,000 seconds: it peaked at 120 MB and
-restarted in half a second. The slowest step without a `for`, on one national question that combined
-them all, took 80 ms. With 300,000 accounts, a start that replaced the office took a second.
-
-With 5,000 originals and 25,000 seconds behind a national question, dividing it into 20 parts of 250
-took 0.1 s. A second or a page of 100 reports then took up to 30 ms. Sixteen divisions of 512 KiB
-at once took the service from 20 MB to 100 MB.
-
-Dividing 5,000 originals by naming their 10,000 halves took 0.1 s. A division looks at all that has
-come from the ids that each part names, so with 35,000 other parts of the same bundle it took 0.3 s.
-
-Answering 4,751 parts in one go took 0.2 s with a short text, and 1,901 with the longest, 0.7 s.
+Counts, statuses, answers, ranks, limits and who can sign in are also compared with plain models
+over random runs.
