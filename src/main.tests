@@ -61,8 +61,8 @@ test "each route refuses those whom it isn't for" {
   access_test.run(with_national_board, set_up_region, [:shared("/*")])
 }
 
-// This sends thousands of generated requests, and fails if one breaks a rule in state.stet, causes
-// a panic or gets a 500.
+// This sends thousands of generated requests, and fails if one breaks a rule in rules/, causes a
+// panic or gets a 500.
 test "no sequence of requests breaks a rule" (seed: request_search.Seed) {
   set_time_limit(5m)
   request_search.run(with_national_board, seed, set_up_region)
