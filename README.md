@@ -85,7 +85,7 @@ the board's own delegates act on it.
 | Route | What it does |
 |-|-|
 | `GET /boards/:id/inbox` | Lists what's waiting, with the highest score first |
-| `POST /questions/:id/reword` | Gives a question the new `{text}` |
+| `POST /questions/:id/reword` | Replaces it with one that has this `{text}` |
 | `POST /questions/combine` | Combines `{questions: [id, …], text}` |
 | `POST /questions/:id/divide` | Divides it into `{parts: […]}`, each a text or `{text, for: [id, …]}` |
 | `POST /questions/:id/send` | Sends it to the board above, within the week's limit |

@@ -8,7 +8,7 @@ import ./carrying {
 }
 import ./delegating { add, derive, retire, sign_for }
 import ./lineage { reach_back }
-import ./question { NewQuestionText, Question, QuestionId, Questions, time_asked, stored }
+import ./question { NewQuestionText, Question, QuestionId, Questions, stored, time_asked }
 import ./state { State }
 import ./support { Supports, backing_of, count_backing, direct_backers }
 

@@ -53,6 +53,8 @@ pub fn reach_back(questions: Questions, starts: [QuestionId]) -> Set<QuestionId>
   var found = Set.of(starts), pending = copy starts
   while pending.pop() is some(id) {
     invariant starts.all(key => found.has(key)) and pending.all(key => found.has(key))
+
+    // Only what's pending can lead to more, so the walk is complete once nothing is.
     invariant has_own_sources(questions, found, pending)
 
     sources = links(questions, id, :to_sources)

@@ -11,7 +11,7 @@ import ./carrying {
   Share, Shares, carried_by, is_sound, leaves_nobody_out, lines_all_end, shares_only_grow,
 }
 import ./lineage { only_grows }
-import ./question { Question, QuestionId, Questions, Signature, Step, time_asked, sent_in_week }
+import ./question { Question, QuestionId, Questions, Signature, Step, sent_in_week, time_asked }
 import ./resetting { Resets }
 import ./support { Supports, askers_are_kept, backed_by, counts_are_right, only_makes_questions }
 
