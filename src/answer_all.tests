@@ -4,6 +4,7 @@ import server/scenarios { Reply, kill, start }
 import ./creek { Creek, with_creek }
 import ./scenes {
   answer, answer_all, ask, column, combine, created, divide, divide_for, refusal, reword, send_up,
+  with_cooperative,
 }
 
 with scenarios
@@ -162,15 +163,16 @@ test "parts beyond the report's first page are answered too" {
   })
 }
 
+// These two races do without `with_creek`, since a shorter scene is tried in more orders.
 test "when delegates answer at the same time, no answer that was accepted is replaced" {
-  with_creek(creek => {
-    parts = divide(creek.dee, creek.a, ["P?", "Q?", "R?"])
-    (don, dot) =
-      (creek.coop.delegate("don", creek.coop.creek), creek.coop.delegate("dot", creek.coop.creek))
+  with_cooperative(coop => {
+    (dee, don) = (coop.delegate("dee", coop.creek), coop.delegate("don", coop.creek))
+    (dot, a) = (coop.delegate("dot", coop.creek), ask(dee, coop.creek, "Drying?"))
+    parts = divide(dee, a, ["P?", "Q?", "R?"])
     statuses = simulate(only: [], () => tasks.map_index(3, i => {
       reply = match i {
-        0 => answer_all(creek.dee, creek.a, "Dee's.")
-        1 => answer_all(don, creek.a, "Don's.")
+        0 => answer_all(dee, a, "Dee's.")
+        1 => answer_all(don, a, "Don's.")
         else => answer(dot, parts[0], "Dot's.")
       }
 
@@ -180,25 +182,22 @@ test "when delegates answer at the same time, no answer that was accepted is rep
     expect statuses[..2].sorted() == [200, 409] and statuses[2] is 200 | 409
     rest = if statuses[0] == 200 { "Dee's." } else { "Don's." }
     first = if statuses[2] == 200 { "Dot's." } else { rest }
-    expect of_parts(creek.report(creek.a), "answer.text") == [first, rest, rest]
+    expect of_parts(dee.get("/questions/{a}"), "answer.text") == [first, rest, rest]
   })
 }
 
 test "a part that's sent up at the same time is either answered or sent" {
-  with_creek(creek => {
-    parts = divide(creek.dee, creek.a, ["P?", "Q?"])
-    don = creek.coop.delegate("don", creek.coop.creek)
+  with_cooperative(coop => {
+    (dee, don) = (coop.delegate("dee", coop.creek), coop.delegate("don", coop.creek))
+    a = ask(dee, coop.creek, "Drying?")
+    parts = divide(dee, a, ["P?", "Q?"])
     statuses = simulate(only: [], () => tasks.map_index(2, i => {
-      reply = if i == 0 {
-        answer_all(creek.dee, creek.a, "In May.")
-      } else {
-        send_up(don, parts[0])
-      }
+      reply = if i == 0 { answer_all(dee, a, "In May.") } else { send_up(don, parts[0]) }
 
       reply.status()
     }))
 
-    left = progress(creek.report(creek.a))
+    left = progress(dee.get("/questions/{a}"))
     expect (statuses == [200, 409] and left == ("answered", 2, 0))
       or (statuses == [200, 201] and left == ("partly_answered", 1, 1))
   })
